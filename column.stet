@@ -7,6 +7,7 @@ pub type Micrometres = Int where it >= 0
 pub type Joules = Int where it >= 0
 
 // What a layer is made of. Black ice is frozen lake water, and snow ice is frozen slush.
+// `heat_to_melt` is for one micrometre, at 334 kJ for each kilogram that's frozen.
 pub table Material | density: Int | heat_to_melt: Int {
   black_ice        | 917          | 306
   snow_ice         | 900          | 300
@@ -49,6 +50,12 @@ pub fn Column.slush(self) -> Int { @floods.sum(flood => flood.slush) }
 
 pub fn Column.total(self) -> Int { @ice() + @slush() + @snow }
 
+// The same amounts for claims, whose sums can't overflow.
+pub spec fn Column.exact_ice(self) -> Int { @black_ice + @snow_ice + crust_in(@floods) }
+pub spec fn Column.exact_slush(self) -> Int { slush_in(@floods) }
+spec fn crust_in(floods: [Flood]) -> Int { floods.sum(flood => flood.crust) }
+spec fn slush_in(floods: [Flood]) -> Int { floods.sum(flood => flood.slush) }
+
 // Rule 1, for layers that are listed from the bottom up.
 pub spec fn is_in_order(layers: [Layer]) -> Bool {
   every at, layer in layers {
@@ -76,10 +83,7 @@ pub fn Column.layers(self) -> List<Layer> {
   for at, flood in @floods {
     invariant is_in_order(layers)
     invariant layers.sum(layer => layer.thickness)
-      == @black_ice
-        + @snow_ice
-        + @floods[..at].sum(done => done.crust)
-        + @floods[..at].sum(done => done.slush)
+      == @black_ice + @snow_ice + crust_in(@floods[..at]) + slush_in(@floods[..at])
     invariant layers.is_empty() == @is_open()
     invariant if layers.last() is some(top) {
       top.material is not :snow and (at == @floods.size or top.material is not :slush)
@@ -95,4 +99,92 @@ pub fn Column.layers(self) -> List<Layer> {
 
 fn add_layer(edit layers: List<Layer>, material: Material, thickness: Micrometres) {
   if thickness > 0 { layers.push(Layer { material, thickness }) }
+}
+
+// Slush is snow with water in its pores, so only that water has to freeze.
+const heat_to_freeze_slush = Material.snow_ice.heat_to_melt - Material.slush.heat_to_melt
+
+// Freezes the slush from the top down. Returns the cold that's left once it has all frozen.
+pub fn Column.freeze_slush(edit self, cold: Joules) -> Joules {
+  claim @exact_slush() <= old @exact_slush()
+
+  // What was slush is now ice, and no cold gets past slush that's still wet.
+  claim @exact_ice() + @exact_slush() == old (@exact_ice() + @exact_slush())
+  claim result <= cold and (result == 0 or @exact_slush() == 0)
+
+  var left: Joules = cold
+  while @floods.pop() is some(flood) {
+    invariant left <= cold
+    invariant slush_in(@floods) <= slush_in(old @floods)
+    invariant @exact_ice() + @exact_slush() == old (@exact_ice() + @exact_slush())
+
+    var slush: Micrometres = flood.slush
+    frozen = use_up(edit slush, edit left, heat_to_freeze_slush)
+    crust = flood.crust + frozen
+    if slush > 0 {
+      @floods.push(Flood { slush, crust })
+      break
+    }
+
+    // With no slush between them, the crust and the snow ice under it are one layer.
+    if @floods.is_empty() { @snow_ice += crust } else { @floods[@floods.size - 1].crust += crust }
+  }
+
+  left
+}
+
+// Freezes lake water onto the underside.
+pub fn Column.grow_black_ice(edit self, cold: Joules) {
+  @black_ice += cold / Material.black_ice.heat_to_melt
+}
+
+// Melts the layers from the top down. The meltwater drains into the lake, so it makes no slush.
+pub fn Column.melt_from_above(edit self, heat: Joules) {
+  claim @exact_slush() <= old @exact_slush()
+
+  var left: Joules = heat
+  melt(edit @snow, :snow, edit left)
+  while left > 0 and @floods.pop() is some(top) {
+    invariant slush_in(@floods) <= slush_in(old @floods)
+
+    var flood = top
+    melt(edit flood.crust, :snow_ice, edit left)
+    melt(edit flood.slush, :slush, edit left)
+    if flood.slush > 0 { @floods.push(flood) }
+  }
+
+  melt(edit @snow_ice, :snow_ice, edit left)
+  melt(edit @black_ice, :black_ice, edit left)
+}
+
+// Melts the ice from the bottom up. Slush or snow that loses the ice under it falls into the lake.
+pub fn Column.melt_from_below(edit self, heat: Joules) {
+  claim @exact_slush() <= old @exact_slush()
+
+  var left: Joules = heat
+  melt(edit @black_ice, :black_ice, edit left)
+  melt(edit @snow_ice, :snow_ice, edit left)
+  while @black_ice == 0 and @snow_ice == 0 and not @floods.is_empty() {
+    invariant slush_in(@floods) <= slush_in(old @floods)
+
+    @snow_ice = @floods.remove(0).crust
+    melt(edit @snow_ice, :snow_ice, edit left)
+  }
+
+  if @black_ice == 0 and @snow_ice == 0 { @snow = 0 }
+}
+
+fn melt(edit thickness: Micrometres, material: Material, edit heat: Joules) {
+  _ = use_up(edit thickness, edit heat, material.heat_to_melt)
+}
+
+// Spends heat or cold on a layer, at `cost` for each micrometre, and returns how much it took off.
+// Nothing is left for the next layer unless this one is gone.
+fn use_up(edit thickness: Micrometres, edit energy: Joules, cost: Int) -> Micrometres {
+  require cost > 0
+
+  used = min(thickness, energy / cost)
+  thickness -= used
+  energy = if thickness > 0 { 0 } else { energy - used * cost }
+  used
 }

@@ -28,3 +28,39 @@ test "layers are listed from the bottom up, without the empty ones" {
     == [(:black_ice, 10), (:snow_ice, 20), (:slush, 30), (:snow_ice, 40), (:slush, 50), (:snow, 60)]
   expect (column.ice(), column.slush(), column.total()) == (70, 80, 210)
 }
+
+test "cold freezes the top slush first" {
+  var column = twice_flooded()
+  expect column.freeze_slush(20 * 200 + 199) == 0
+  expect column.stack()[4..] == [(:slush, 30), (:snow_ice, 20), (:snow, 60)]
+}
+
+test "slush that freezes through joins the snow ice under it" {
+  var column = twice_flooded()
+  expect column.freeze_slush(50 * 200) == 0
+  expect column.stack()[2..] == [(:slush, 30), (:snow_ice, 90), (:snow, 60)]
+  expect column.freeze_slush(30 * 200 + 7) == 7
+  expect column.stack() == [(:black_ice, 10), (:snow_ice, 140), (:snow, 60)]
+}
+
+test "black ice grows under snow ice" {
+  var column = dry(0, 20, 5)
+  column.grow_black_ice(3 * 306)
+  expect column.stack() == [(:black_ice, 3), (:snow_ice, 20), (:snow, 5)]
+}
+
+test "warm air melts the layers from the top down" {
+  var column = twice_flooded()
+  column.melt_from_above(60 * 100 + 50 * 100 + 15 * 300)
+  expect column.stack() == [(:black_ice, 10), (:snow_ice, 20), (:slush, 30), (:snow_ice, 25)]
+  column.melt_from_above(1_000_000)
+  expect column.is_open()
+}
+
+test "slush falls out when warm water melts the ice under it" {
+  var column = twice_flooded()
+  column.melt_from_below(10 * 306 + 20 * 300 + 5 * 300)
+  expect column.stack() == [(:snow_ice, 35), (:slush, 50), (:snow, 60)]
+  column.melt_from_below(35 * 300)
+  expect column.is_open() and column.total() == 0
+}

@@ -188,3 +188,57 @@ fn use_up(edit thickness: Micrometres, edit energy: Joules, cost: Int) -> Microm
   energy = if thickness > 0 { 0 } else { energy - used * cost }
   used
 }
+
+// Snow that falls on open water melts, so only a column that has ice keeps it.
+pub fn Column.add_snow(edit self, depth: Micrometres) {
+  if not @is_open() { @snow += depth }
+}
+
+const water_density = 1000
+
+// A crust thinner than this floats up on a new flood. Otherwise a long snowfall would leave a pair
+// of paper-thin layers for every hour.
+const thinnest_fixed_crust = 10_000
+
+pub fn Column.weight(self) -> Int {
+  snow_ice = @ice() - @black_ice
+  @black_ice * Material.black_ice.density
+    + snow_ice * Material.snow_ice.density
+    + @slush() * Material.slush.density
+    + @snow * Material.snow.density
+}
+
+// How far the underside of the snow is below the waterline, in nanometres. It's negative if the
+// snow is held clear of the water. This is Archimedes' principle, with densities of its own, so
+// that it doesn't share a slip with the code.
+pub spec fn Column.depth_of_snow_under_water(self) -> Int {
+  below_snow = @exact_ice() + @exact_slush()
+  draft = 917 * @black_ice + 900 * (below_snow - @black_ice) + 300 * @snow
+  draft - 1000 * below_snow
+}
+
+// Lets lake water into any snow that the load has pushed under, which turns that snow to slush.
+pub fn Column.flood(edit self) {
+  // Rule 3. Slush forms only on ice that's under water, and doesn't reach above the waterline.
+  claim @exact_slush() >= old @exact_slush()
+  claim if @exact_slush() > old @exact_slush() {
+    old @depth_of_snow_under_water() > 0 and @depth_of_snow_under_water() >= 0
+  }
+
+  // It does reach the waterline, to within a micrometre, and it's all made from snow.
+  claim @depth_of_snow_under_water() < 1000
+  claim @snow + @exact_slush() == old (@snow + @exact_slush()) and @exact_ice() == old @exact_ice()
+
+  // Each micrometre that's soaked displaces its own depth of water, but takes some of that in.
+  lift = water_density - (Material.slush.density - Material.snow.density)
+  overload = @weight() - water_density * (@ice() + @slush())
+  if overload < lift { return }
+
+  soaked = overload / lift
+  @snow -= soaked
+  if @floods.last() is some(top) and top.crust < thinnest_fixed_crust {
+    @floods[@floods.size - 1].slush += soaked
+  } else {
+    @floods.push(Flood { slush: soaked, crust: 0 })
+  }
+}

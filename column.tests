@@ -64,3 +64,166 @@ test "slush falls out when warm water melts the ice under it" {
   column.melt_from_below(35 * 300)
   expect column.is_open() and column.total() == 0
 }
+
+test "snow doesn't settle on open water" {
+  var column = Column.open_water()
+  column.add_snow(500)
+  expect column.total() == 0
+}
+
+// 30 cm of black ice floats 2.49 cm high, which carries just 8.3 cm of snow.
+test "ice floods once it has more snow than it can carry" {
+  var column = dry(300_000, 0, 83_000)
+  column.flood()
+  expect column.slush() == 0
+
+  column.add_snow(40_000)
+  column.flood()
+  expect column.stack() == [(:black_ice, 300_000), (:slush, 30_000), (:snow, 93_000)]
+}
+
+test "a second flood lies on a thick crust, and lifts a thin one" {
+  crust = each(9_999, 10_000)
+  var column = dry(300_000, 0, 123_000)
+  column.flood()
+  expect column.freeze_slush(crust * 200) == 0
+  column.add_snow(4_000)
+  column.flood()
+
+  expected: List<(Material, Int)> = if crust == 10_000 {
+    [(:slush, 20_000), (:snow_ice, 10_000), (:slush, 3_000), (:snow, 94_000)]
+  } else {
+    [(:slush, 23_001), (:snow_ice, 9_999), (:snow, 94_000)]
+  }
+
+  expect column.stack()[1..] == expected
+}
+
+// A plain model of a column: a list of layers from the bottom up, changed a micrometre at a time.
+type Model { layers: List<Layer> = [] }
+
+// Adds a micrometre between the layers at `at - 1` and `at`.
+fn Model.put(edit self, at: Int, material: Material) {
+  if at > 0 and @layers[at - 1].material == material {
+    @layers[at - 1].thickness += 1
+  } else if at < @layers.size and @layers[at].material == material {
+    @layers[at].thickness += 1
+  } else {
+    @layers.insert(at, Layer { material, thickness: 1 })
+  }
+}
+
+// Takes a micrometre off a layer.
+fn Model.shave(edit self, at: Int) {
+  @layers[at].thickness -= 1
+  if @layers[at].thickness > 0 { return }
+
+  _ = @layers.remove(at)
+  if 0 < at < @layers.size and @layers[at - 1].material == @layers[at].material {
+    joined = @layers.remove(at)
+    @layers[at - 1].thickness += joined.thickness
+  }
+}
+
+table model_heat(material: Material) -> Int {
+  :black_ice      => 306
+  :snow_ice       => 300
+  :slush or :snow => 100
+}
+
+table model_density(material: Material) -> Int {
+  :black_ice          => 917
+  :snow_ice or :slush => 900
+  :snow               => 300
+}
+
+fn Model.melt(edit self, heat: Int, is_from_above: Bool) {
+  var left = heat
+  while not @layers.is_empty() {
+    at = if is_from_above { @layers.size - 1 } else { 0 }
+    if @layers[0].material is :slush | :snow {
+      _ = @layers.remove(0)
+      continue
+    }
+
+    left -= model_heat(@layers[at].material)
+    if left < 0 { return }
+    @shave(at)
+  }
+}
+
+fn Model.freeze(edit self, cold: Int) {
+  var left = cold
+  while @layers.find_last_where(layer => layer.material is :slush) is some(at) {
+    if left < 200 { return }
+    left -= 200
+    @put(at + 1, :snow_ice)
+    @shave(at)
+  }
+
+  for _ in 0..left / 306 { @put(0, :black_ice) }
+}
+
+// Soaks the snow for as long as the new slush would end up under the waterline.
+fn Model.flood(edit self) {
+  while @layers.last() is some(top) and top.material is :snow {
+    snow_at = @layers.size - 1
+    weight = @layers.sum(layer => layer.thickness * model_density(layer.material)) + 600
+    if (@layers[..snow_at].sum(layer => layer.thickness) + 1) * 1000 > weight { return }
+
+    has_thin_crust = snow_at >= 2
+      and @layers[snow_at - 2].material is :slush
+      and @layers[snow_at - 1].thickness < 10_000
+    @put(if has_thin_crust { snow_at - 1 } else { snow_at }, :slush)
+    @shave(@layers.size - 1)
+  }
+}
+
+type Heat = Int where 0 <= it <= 4_000_000
+type Depth = Int where 0 <= it <= 40_000
+type Step = snowfall(Depth) | frost(Heat) | thaw(Heat) | warm_water(Heat)
+type Steps = List<Step> where it.size <= 10
+
+// Takes the steps on a column and on the model, with a flood after each, and returns the column.
+fn compare_with_model(steps: [Step]) -> Column {
+  var column = dry(10_000, 0, 0)
+  var model = Model { layers: [Layer { material: :black_ice, thickness: 10_000 }] }
+  for step in steps {
+    match step {
+      :snowfall(depth) => {
+        column.add_snow(depth)
+        if not model.layers.is_empty() {
+          for _ in 0..depth { model.put(model.layers.size, :snow) }
+        }
+      }
+      :frost(cold) => {
+        left = column.freeze_slush(cold)
+        column.grow_black_ice(left)
+        model.freeze(cold)
+      }
+      :thaw(heat) => {
+        column.melt_from_above(heat)
+        model.melt(heat, true)
+      }
+      :warm_water(heat) => {
+        column.melt_from_below(heat)
+        model.melt(heat, false)
+      }
+    }
+
+    column.flood()
+    model.flood()
+    expect column.layers() == model.layers
+  }
+
+  column
+}
+
+test "a column agrees with a plain list of layers" (steps: Steps) { _ = compare_with_model(steps) }
+
+test "a column with several floods agrees with a plain list of layers" (steps: Steps) {
+  storm: List<Step> = [:snowfall(40_000), :frost(2_200_000)]
+  storms = storm + storm + storm
+  expect compare_with_model(storms).floods.size == 3
+  _ = compare_with_model(storms + steps)
+}

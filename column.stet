@@ -43,6 +43,8 @@ pub fn Column.dry(black_ice: Micrometres, snow_ice: Micrometres, snow: Micrometr
 
 pub fn Column.is_open(self) -> Bool { @black_ice == 0 and @snow_ice == 0 }
 
+pub fn Column.has_slush(self) -> Bool { not @floods.is_empty() }
+
 // Returns the thickness of all the solid ice, of both kinds.
 pub fn Column.ice(self) -> Int { @black_ice + @snow_ice + @floods.sum(flood => flood.crust) }
 
@@ -101,33 +103,52 @@ fn add_layer(edit layers: List<Layer>, material: Material, thickness: Micrometre
   if thickness > 0 { layers.push(Layer { material, thickness }) }
 }
 
+// Returns what the top layer is made of, or none for open water.
+pub fn Column.surface(self) -> Material? {
+  if @snow > 0 { return :snow }
+  if @floods.last() is some(top) {
+    return if top.crust > 0 { :snow_ice } else { :slush }
+  }
+
+  if @snow_ice > 0 { :snow_ice } else if @black_ice > 0 { :black_ice } else { none }
+}
+
+// In watts per metre and degree.
+const black_ice_conductivity = 2.2
+const snow_ice_conductivity = 2.0
+const snow_conductivity = 0.23
+
+// Returns the thermal resistance, in square metres and degrees per watt, between the surface and
+// the highest liquid water. That's in the top slush if there is any, and otherwise under the ice.
+pub fn Column.insulation(self) -> F64 {
+  ice = match @floods.last() {
+    some(top) => F64(top.crust) / snow_ice_conductivity
+    none => F64(@snow_ice) / snow_ice_conductivity + F64(@black_ice) / black_ice_conductivity
+  }
+
+  (ice + F64(@snow) / snow_conductivity) / 1_000_000.0
+}
+
 // Slush is snow with water in its pores, so only that water has to freeze.
 const heat_to_freeze_slush = Material.snow_ice.heat_to_melt - Material.slush.heat_to_melt
 
-// Freezes the slush from the top down. Returns the cold that's left once it has all frozen.
-pub fn Column.freeze_slush(edit self, cold: Joules) -> Joules {
-  claim @exact_slush() <= old @exact_slush()
-
-  // What was slush is now ice, and no cold gets past slush that's still wet.
+// Freezes the highest layer of slush from its top. Returns the cold that's left if it froze
+// through.
+pub fn Column.freeze_top_slush(edit self, cold: Joules) -> Joules {
+  claim @exact_slush() <= old @exact_slush() and result <= cold
   claim @exact_ice() + @exact_slush() == old (@exact_ice() + @exact_slush())
-  claim result <= cold and (result == 0 or @exact_slush() == 0)
 
-  var left: Joules = cold
-  while @floods.pop() is some(flood) {
-    invariant left <= cold
-    invariant slush_in(@floods) <= slush_in(old @floods)
-    invariant @exact_ice() + @exact_slush() == old (@exact_ice() + @exact_slush())
+  flood = @floods.pop() else return cold
+  var slush: Micrometres = flood.slush, left: Joules = cold
+  crust = flood.crust + use_up(edit slush, edit left, heat_to_freeze_slush)
 
-    var slush: Micrometres = flood.slush
-    frozen = use_up(edit slush, edit left, heat_to_freeze_slush)
-    crust = flood.crust + frozen
-    if slush > 0 {
-      @floods.push(Flood { slush, crust })
-      break
-    }
-
-    // With no slush between them, the crust and the snow ice under it are one layer.
-    if @floods.is_empty() { @snow_ice += crust } else { @floods[@floods.size - 1].crust += crust }
+  // With no slush between them, the crust and the snow ice under it are one layer.
+  if slush > 0 {
+    @floods.push(Flood { slush, crust })
+  } else if @floods.is_empty() {
+    @snow_ice += crust
+  } else {
+    @floods[@floods.size - 1].crust += crust
   }
 
   left

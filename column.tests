@@ -31,15 +31,15 @@ test "layers are listed from the bottom up, without the empty ones" {
 
 test "cold freezes the top slush first" {
   var column = twice_flooded()
-  expect column.freeze_slush(20 * 200 + 199) == 0
+  expect column.freeze_top_slush(20 * 200 + 199) == 0
   expect column.stack()[4..] == [(:slush, 30), (:snow_ice, 20), (:snow, 60)]
 }
 
 test "slush that freezes through joins the snow ice under it" {
   var column = twice_flooded()
-  expect column.freeze_slush(50 * 200) == 0
+  expect column.freeze_top_slush(50 * 200) == 0
   expect column.stack()[2..] == [(:slush, 30), (:snow_ice, 90), (:snow, 60)]
-  expect column.freeze_slush(30 * 200 + 7) == 7
+  expect column.freeze_top_slush(30 * 200 + 7) == 7
   expect column.stack() == [(:black_ice, 10), (:snow_ice, 140), (:snow, 60)]
 }
 
@@ -86,7 +86,7 @@ test "a second flood lies on a thick crust, and lifts a thin one" {
   crust = each(9_999, 10_000)
   var column = dry(300_000, 0, 123_000)
   column.flood()
-  expect column.freeze_slush(crust * 200) == 0
+  expect column.freeze_top_slush(crust * 200) == 0
   column.add_snow(4_000)
   column.flood()
 
@@ -197,7 +197,8 @@ fn compare_with_model(steps: [Step]) -> Column {
         }
       }
       :frost(cold) => {
-        left = column.freeze_slush(cold)
+        var left: Joules = cold
+        while left > 0 and column.has_slush() { left = column.freeze_top_slush(left) }
         column.grow_black_ice(left)
         model.freeze(cold)
       }

@@ -1,0 +1,123 @@
+// Checks an hour's weather, and works out what it does to a column. The water just under the ice,
+// and in the opening, is taken to be at its freezing point, apart from what the pump brings.
+
+import ./column { Column, Joules, Material, Micrometres }
+
+// One hour's weather, and its entry in the pump's schedule.
+pub data Hour {
+  // From -60 to 50.
+  air_celsius: F64,
+  // From 0 to 60.
+  wind_metres_per_second: F64,
+  // The sunlight on level ground, from 0 to 1400.
+  sun_watts_per_square_metre: F64,
+  // Rain or snow, as a depth of water, from 0 to 200.
+  precipitation_millimetres: F64,
+  // The water at the pump's intake, from 0 to 30.
+  bottom_water_celsius: F64,
+  is_pump_on: Bool,
+}
+
+// One of an hour's numbers.
+pub type Reading = air | wind | sun | precipitation | bottom_water
+
+// Returns the first of the hour's numbers that's outside its range, or isn't a number.
+pub fn Hour.bad_reading(self) -> Reading? {
+  if not -60.0 <= @air_celsius <= 50.0 { return :air }
+  if not 0.0 <= @wind_metres_per_second <= 60.0 { return :wind }
+  if not 0.0 <= @sun_watts_per_square_metre <= 1400.0 { return :sun }
+  if not 0.0 <= @precipitation_millimetres <= 200.0 { return :precipitation }
+  if not 0.0 <= @bottom_water_celsius <= 30.0 { return :bottom_water }
+  none
+}
+
+const seconds_per_hour = 3600.0
+
+// In warmer air it rains, and the rain drains into the lake.
+const warmest_snowfall_celsius = 1.0
+
+// What the lake's mud gives to all of its ice, in watts per square metre.
+const lake_bed_heat = 2.0
+
+// The air exchanges this many watts with a square metre for each degree between them, in a calm and
+// for each metre per second of wind.
+const calm_transfer = 10.0
+const wind_transfer = 4.0
+
+table share_of_sun_absorbed(surface: Material?) -> F64 {
+  none             => 0.9
+  some(:black_ice) => 0.7
+  some(:slush)     => 0.6
+  some(:snow_ice)  => 0.5
+  some(:snow)      => 0.15
+}
+
+// Takes a column through an hour whose readings are all in range. While the pump is on, it brings
+// the column `pump_warmth` watts per square metre for each degree of the bottom water.
+pub fn Hour.act_on(self, edit column: Column, pump_warmth: F64) {
+  // Rule 3. If the hour has made slush, then the load holds all that's below the snow under water.
+  claim if column.exact_slush() > (old column).exact_slush() {
+    column.depth_of_snow_under_water() >= 0
+  }
+
+  // And no hour leaves dry snow under the waterline.
+  claim column.depth_of_snow_under_water() < 1000
+
+  snowfall = @snowfall()
+  column.add_snow(snowfall)
+
+  // Snow that falls in open water chills it as it melts.
+  chill = if column.is_open() { snowfall * Material.snow.heat_to_melt } else { 0 }
+  from_air = @heat_from_air(column.surface()) - chill
+  if from_air > 0 { column.melt_from_above(from_air) }
+
+  cold = if from_air < 0 { @freeze_slush(edit column, -from_air) } else { 0 }
+  from_water = @heat_from_water(pump_warmth) - cold
+  if from_water > 0 {
+    column.melt_from_below(from_water)
+  } else {
+    column.grow_black_ice(-from_water)
+  }
+
+  column.flood()
+}
+
+// Returns the depth of the new snow, once it has settled.
+fn Hour.snowfall(self) -> Micrometres {
+  if @air_celsius > warmest_snowfall_celsius { return 0 }
+  whole(@precipitation_millimetres * 1_000_000.0 / F64(Material.snow.density))
+}
+
+fn Hour.transfer(self) -> F64 { calm_transfer + wind_transfer * @wind_metres_per_second }
+
+// Returns the joules per square metre that the air and the sun would give to a surface at its
+// melting point. It's negative in a frost.
+fn Hour.heat_from_air(self, surface: Material?) -> Int {
+  sun = @sun_watts_per_square_metre * share_of_sun_absorbed(surface)
+  whole((@transfer() * @air_celsius + sun) * seconds_per_hour)
+}
+
+// Freezes the layers of slush from the top down, and returns the cold that then reaches the lake.
+// `frost` is what a bare surface would lose. Less of it gets through to each deeper layer.
+fn Hour.freeze_slush(self, edit column: Column, frost: Joules) -> Joules {
+  claim column.exact_slush() <= (old column).exact_slush()
+
+  var frost_left = F64(frost)
+  loop {
+    invariant column.exact_slush() <= (old column).exact_slush()
+
+    damping = 1.0 + @transfer() * column.insulation()
+    cold = whole(frost_left / damping)
+    if cold == 0 or not column.has_slush() { return cold }
+    frost_left = F64(column.freeze_top_slush(cold)) * damping
+  }
+}
+
+fn Hour.heat_from_water(self, pump_warmth: F64) -> Joules {
+  from_pump = if @is_pump_on { pump_warmth * @bottom_water_celsius } else { 0.0 }
+  whole((lake_bed_heat + from_pump) * seconds_per_hour)
+}
+
+fn whole(amount: F64) -> Int {
+  amount.round().to_int() else panic("the readings are in range")
+}

@@ -1,0 +1,123 @@
+import ./samples { AnyHour, hour_at, pumping_at, snowing_at }
+
+fn covered(black_ice: Micrometres, snow: Micrometres) -> Column {
+  Column.dry(black_ice, 0, snow) else panic("the test's snow lies on ice")
+}
+
+fn after_hours(count: Int, hour: Hour, take start: Column, pump_warmth: F64 = 0.0) -> Column {
+  var column = start
+  for _ in 0..count { hour.act_on(edit column, pump_warmth) }
+  column
+}
+
+fn with_reading(reading: Reading, value: F64) -> Hour {
+  hour = hour_at(-5.0)
+  match reading {
+    :air => Hour { ..hour, air_celsius: value }
+    :wind => Hour { ..hour, wind_metres_per_second: value }
+    :sun => Hour { ..hour, sun_watts_per_square_metre: value }
+    :precipitation => Hour { ..hour, precipitation_millimetres: value }
+    :bottom_water => Hour { ..hour, bottom_water_celsius: value }
+  }
+}
+
+test "a reading is accepted to the ends of its range, and no further" {
+  (reading, low, high) = each(
+    (Reading.air, -60.0, 50.0),
+    (Reading.wind, 0.0, 60.0),
+    (Reading.sun, 0.0, 1400.0),
+    (Reading.precipitation, 0.0, 200.0),
+    (Reading.bottom_water, 0.0, 30.0),
+  )
+
+  for good in [low, high] { expect with_reading(reading, good).bad_reading() is none }
+  for bad in [low - 0.01, high + 0.01, F64.infinity(), 0.0 / 0.0] {
+    expect with_reading(reading, bad).bad_reading() == reading
+  }
+}
+
+// Stefan's law with a layer of air gives h = sqrt(2 k F / (rho L) + (k / H)^2) - k / H, for F
+// degree-seconds of frost. It leaves out the lake bed, whose 2 W/m2 melt up to 0.57 mm a day.
+test "bare ice grows as Stefan's law says" {
+  (days, frost) = each((1, 20.0), (10, 10.0), (60, 15.0))
+  air_layer = 2.2 / 20.0
+  growth = 2.0 * 2.2 * frost * F64(days) * 86_400.0 / (917.0 * 334_000.0)
+  expected = (growth + air_layer * air_layer).sqrt() - air_layer
+
+  metres = F64(after_hours(24 * days, hour_at(-frost), Column.open_water()).total()) / 1e6
+  expect expected - 0.00057 * F64(days) < metres < expected * 1.01
+}
+
+// 10 degrees across 1/20 + 0.3/2.2 + 0.046/0.23 m2K/W is 25.9 W/m2, less the lake bed's 2.
+test "snow slows the ice's growth" {
+  expect after_hours(1, hour_at(-10.0), covered(300_000, 46_000)).black_ice == 300_280
+  expect after_hours(1, hour_at(-10.0), covered(300_000, 0)).black_ice == 300_607
+}
+
+test "a heavy snowfall makes slush, which has to freeze before the black ice grows again" {
+  flooded = after_hours(20, snowing_at(0.0), covered(200_000, 0))
+  expect flooded.layers().map(layer => layer.material) == [:black_ice, :slush, :snow]
+  expect flooded.slush() + flooded.snow == 200_000
+
+  // The lake bed melts 23 micrometres an hour, so the column sinks and a film of its snow floods.
+  freezing = after_hours(48, hour_at(-20.0), flooded)
+  expect freezing.layers().map(layer => layer.material)
+    == [:black_ice, :slush, :snow_ice, :slush, :snow]
+  expect freezing.layers()[3].thickness <= 5
+  expect freezing.black_ice < flooded.black_ice
+
+  frozen = after_hours(24 * 20, hour_at(-20.0), freezing)
+  expect frozen.layers().map(layer => layer.material) == [:black_ice, :snow_ice, :snow]
+  expect frozen.black_ice > flooded.black_ice
+}
+
+test "a film of slush doesn't let the frost skip the ice under it" {
+  filmed = after_hours(1, hour_at(0.0), covered(300_000, 83_000))
+  expect filmed.slush() == 4
+
+  growth = after_hours(1, hour_at(-10.0), filmed).black_ice - filmed.black_ice
+  dry_growth = after_hours(1, hour_at(-10.0), covered(300_000, 83_000)).black_ice - 300_000
+  expect dry_growth - 3 <= growth < dry_growth
+}
+
+test "rain and meltwater make no slush" {
+  rain = Hour { ..hour_at(1.5), precipitation_millimetres: 20.0 }
+  column = after_hours(10, rain, covered(300_000, 50_000))
+  expect column.slush() == 0 and column.snow == 50_000 - 10 * 1080
+}
+
+test "snow in open water helps it to freeze" {
+  expect after_hours(1, hour_at(0.0), Column.open_water()).is_open()
+  expect after_hours(1, snowing_at(0.0), Column.open_water()).layers().size == 1
+}
+
+test "the sun melts dark ice faster than snow" {
+  sunny = Hour { ..hour_at(0.0), sun_watts_per_square_metre: 400.0 }
+  expect after_hours(1, sunny, covered(300_000, 0)).black_ice == 300_000 - 3294 - 23
+  expect after_hours(1, sunny, covered(300_000, 50_000)).snow == 50_000 - 2160
+}
+
+// At -10 degrees the air takes 200 W/m2 from open water. The lake bed gives 2, and the pump the
+// rest.
+test "the water stays open just when the pump makes up for the frost" {
+  expect after_hours(24, pumping_at(-10.0), Column.open_water(), 66.0).is_open()
+  expect not after_hours(24, pumping_at(-10.0), Column.open_water(), 65.0).is_open()
+  expect not after_hours(24, hour_at(-10.0), Column.open_water(), 66.0).is_open()
+}
+
+test "the pump can thin ice until its snow floods it" {
+  expect after_hours(48, hour_at(-2.0), covered(300_000, 80_000), 30.0).slush() == 0
+  expect after_hours(48, pumping_at(-2.0), covered(300_000, 80_000), 30.0).slush() > 0
+}
+
+test "no ice grows in a thaw, and none melts in a hard frost" (hours: List<AnyHour>) {
+  var column = covered(100_000, 0)
+  for any_hour in hours {
+    before = column
+    any_hour.hour().act_on(edit column, 0.0)
+    if any_hour.air > 1 { expect column.ice() <= before.ice() }
+
+    // The lake bed may still take its 24 micrometres.
+    if any_hour.air < 0 and any_hour.sun == 0 { expect column.ice() >= before.ice() - 24 }
+  }
+}

@@ -1,5 +1,7 @@
 // Inputs that several modules' tests share.
 
+import ./grid { Point }
+import ./site { Pump, Site }
 import ./weather { Hour }
 
 // A dark, dry hour with a light wind, and the pump off.
@@ -44,5 +46,21 @@ pub fn AnyHour.hour(self) -> Hour {
     precipitation_millimetres: F64(@precipitation),
     bottom_water_celsius: F64(@bottom_water),
     is_pump_on: @is_pump_on,
+  }
+}
+
+pub fn at(east: F64, north: F64) -> Point { Point { east, north } }
+
+pub fn rectangle(west: F64, south: F64, east: F64, north: F64) -> List<Point> {
+  [at(west, south), at(east, south), at(east, north), at(west, north)]
+}
+
+// A lake north of a straight shore, with a hole of 4 by 3 metres at the end of an 8 metre dock.
+pub fn club() -> Site {
+  Site {
+    shoreline: rectangle(-500.0, 0.0, 500.0, 800.0),
+    dock: rectangle(-1.0, -2.0, 1.0, 8.0),
+    hole: rectangle(-2.0, 8.0, 2.0, 11.0),
+    pump: Pump { position: at(0.0, 9.0), litres_per_second: 20.0, heading_degrees: none },
   }
 }

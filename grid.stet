@@ -1,0 +1,84 @@
+// Points on the club's map, and the grid of squares that each have one column of ice.
+
+// The length of a square's side, in metres.
+export const square_side = 0.25
+
+pub const square_area = square_side * square_side
+
+// The largest coordinate, in metres. It leaves room for a national grid, such as ETRS-TM35FIN.
+export const max_coordinate = 10_000_000.0
+
+// A place on the map, in metres from any origin.
+pub data Point { east: F64, north: F64 }
+
+// Counts squares from the origin, which is the southwest corner of square (0, 0).
+pub data Square { x: Int, y: Int }
+
+pub fn Point.is_on_map(self) -> Bool {
+  @east.abs() <= max_coordinate and @north.abs() <= max_coordinate
+}
+
+// The point has to be on the map.
+pub fn Point.square(self) -> Square { Square { x: square_index(@east), y: square_index(@north) } }
+
+fn square_index(metres: F64) -> Int {
+  (metres / square_side).floor().to_int() else panic("the point is on the map")
+}
+
+pub fn Square.centre(self) -> Point {
+  Point { east: (F64(@x) + 0.5) * square_side, north: (F64(@y) + 0.5) * square_side }
+}
+
+pub fn Square.moved(self, east: Int, north: Int) -> Square {
+  Square { x: @x + east, y: @y + north }
+}
+
+pub fn Square.neighbours(self) -> [Square; 4] {
+  [@moved(1, 0), @moved(0, 1), @moved(-1, 0), @moved(0, -1)]
+}
+
+// Says whether a point is inside a polygon, by counting the edges that are due east of it.
+pub fn encloses(polygon: [Point], point: Point) -> Bool {
+  var from = polygon.last() else return false
+  var is_inside = false
+  for to in polygon {
+    if (from.north > point.north) != (to.north > point.north) {
+      along = (point.north - from.north) / (to.north - from.north)
+      if point.east < from.east + along * (to.east - from.east) { is_inside = not is_inside }
+    }
+
+    from = to
+  }
+
+  is_inside
+}
+
+// Returns the southwest and northeast corners of the box around a polygon that isn't empty.
+pub fn bounds(polygon: [Point]) -> (Point, Point) {
+  require not polygon.is_empty()
+
+  var low = polygon[0], high = polygon[0]
+  for point in polygon {
+    low = Point { east: min(low.east, point.east), north: min(low.north, point.north) }
+    high = Point { east: max(high.east, point.east), north: max(high.north, point.north) }
+  }
+
+  (low, high)
+}
+
+// Returns the squares whose centres are inside a polygon that isn't empty.
+pub fn squares_inside(polygon: [Point]) -> List<Square> {
+  (low, high) = bounds(polygon)
+  first = low.square()
+  last = high.square()
+
+  var squares = List<Square>()
+  for y in first.y..=last.y {
+    for x in first.x..=last.x {
+      square = Square { x, y }
+      if encloses(polygon, square.centre()) { squares.push(square) }
+    }
+  }
+
+  squares
+}

@@ -1,0 +1,74 @@
+// The club's shoreline, dock, swimming hole and pump.
+
+import ./grid { Point, Square }
+
+// How far the swimming hole may stretch from west to east, or from south to north, in metres. Each
+// of its squares takes memory, so a mistyped corner could otherwise use it all up.
+export const max_hole_span = 100.0
+
+pub data Pump {
+  // It may be under the dock.
+  position: Point,
+  // The bottom water that it brings to the surface, from 1 to 500.
+  litres_per_second: F64,
+  // The way that it's aimed, clockwise from north, from 0 to 360. It's none if it points straight
+  // up.
+  heading_degrees: F64?,
+}
+
+// Each polygon lists its corners in order, in either direction.
+pub data Site {
+  // The edge of the whole lake, with the water inside it.
+  shoreline: List<Point>,
+  // A dock on posts. No ice forms under it, and the pump's water passes beneath.
+  dock: List<Point>,
+  // The part that the volunteers keep clear. Any of it that's on land or under the dock is ignored.
+  hole: List<Point>,
+  pump: Pump,
+}
+
+// What's wrong with a site. A polygon is bad if it has fewer than three corners, or one that's off
+// the map.
+pub type SiteProblem =
+  | bad_shoreline
+  | bad_dock
+  | bad_hole
+  | hole_too_large
+  | hole_has_no_water
+  | pump_outside_lake
+  | bad_flow
+  | bad_heading
+
+pub type Ground = land | dock | water
+
+// A square is whatever its centre is.
+pub fn Site.ground_at(self, square: Square) -> Ground {
+  if not @is_in_lake(square) { return :land }
+  if grid.encloses(@dock, square.centre()) { :dock } else { :water }
+}
+
+pub fn Site.is_in_lake(self, square: Square) -> Bool { grid.encloses(@shoreline, square.centre()) }
+
+pub fn Site.hole_squares(self) -> List<Square> {
+  grid.squares_inside(@hole).filter(square => @ground_at(square) is :water)
+}
+
+pub fn Site.problem(self) -> SiteProblem? {
+  if not is_polygon(@shoreline) { return :bad_shoreline }
+  if not is_polygon(@dock) { return :bad_dock }
+  if not is_polygon(@hole) { return :bad_hole }
+
+  (low, high) = grid.bounds(@hole)
+  if max(high.east - low.east, high.north - low.north) > max_hole_span { return :hole_too_large }
+  if @hole_squares().is_empty() { return :hole_has_no_water }
+
+  position = @pump.position
+  if not position.is_on_map() or not @is_in_lake(position.square()) { return :pump_outside_lake }
+  if not 1.0 <= @pump.litres_per_second <= 500.0 { return :bad_flow }
+  if @pump.heading_degrees is some(heading) and not 0.0 <= heading <= 360.0 { return :bad_heading }
+  none
+}
+
+fn is_polygon(corners: [Point]) -> Bool {
+  corners.size >= 3 and corners.all(corner => corner.is_on_map())
+}

@@ -1,0 +1,133 @@
+// Carries the pump's warm water outward along the surface.
+//
+// The water spreads in a thin sheet, and goes around the shore. It slows as it spreads and cools as
+// it heats what's above it. Being denser than water at the freezing point, it also sinks back
+// steadily, so it only covers a limited area.
+
+import arrays
+import math { pi }
+import ./grid { Square }
+import ./site { Site }
+
+// In metres.
+const sheet_depth = 0.1
+
+// In metres per second. It lets each litre per second cover 20 square metres.
+const sinking_speed = 0.00005
+
+// An aimed pump spreads its water in ellipses that have this eccentricity, and the pump at a focus.
+// So the water goes three times as far ahead as behind.
+const aim_strength = 0.5
+
+const millijoules_per_litre_degree = 4_200_000.0
+
+// Returns the squares that the current covers, including those under the dock. With each is the
+// heat that it gets, in watts per square metre for each degree of the bottom water. The site can't
+// have a problem.
+pub fn warmth_by_square(site: Site) -> Map<Square, F64> {
+  litres_per_second = site.pump.litres_per_second
+  covered_area = litres_per_second / 1000.0 / sinking_speed
+  count = whole_part((covered_area / grid.square_area).round())
+  heats = share_out(whole_part(litres_per_second * millijoules_per_litre_degree), count)
+
+  var warmth = Map<Square, F64>()
+  for at, square in first_reached(site, count) {
+    warmth[square] = F64(heats[at]) / 1000.0 / grid.square_area
+  }
+
+  warmth
+}
+
+// Shares the heat that the pump lifts among the `count` squares that its water passes, in order.
+// Both are in milliwatts per degree. What isn't shared out goes down with the sinking water.
+fn share_out(lifted: Size, count: Size) -> List<Size> {
+  // Rule 5.
+  claim result.size == count and result.sum() <= lifted
+
+  var heats = List<Size>(), carried = lifted
+  for passed in 0..count {
+    invariant heats.size == passed and carried >= 0 and heats.sum() + carried <= lifted
+
+    given = min(carried, whole_part(F64(carried) * share_given_up(passed, count)))
+    heats.push(given)
+    carried -= given
+    carried -= carried / (count - passed)
+  }
+
+  heats
+}
+
+// Returns the share of its heat that the sheet gives to the next square, once it has passed some.
+fn share_given_up(passed: Size, count: Size) -> F64 {
+  flow = F64(count - passed) * grid.square_area * sinking_speed
+  circumference = 2.0 * (pi * F64(passed + 1) * grid.square_area).sqrt()
+  speed = flow / (circumference * sheet_depth)
+
+  // Ashton's formula for water that flows under ice, in watts per square metre and degree.
+  transfer = 1622.0 * speed.pow(0.8) / sheet_depth.pow(0.2)
+
+  // A millijoule for each litre is a joule for each cubic metre.
+  transfer * grid.square_area / (flow * millijoules_per_litre_degree)
+}
+
+fn whole_part(amount: F64) -> Size {
+  Size(amount.to_int() else panic("the pump's flow is in range"))
+}
+
+// A square, and how far the water travels to get there, counted in squares.
+type Arrival { square: Square, distance: F64 }
+
+// Returns the `count` squares that the water reaches first, in order, or fewer in a small pond.
+//
+// This is the fast marching method. It only steps between squares that share a side, so it can't
+// cross land, and yet its fronts are round.
+fn first_reached(site: Site, count: Size) -> List<Square> {
+  start = site.pump.position.square()
+  aim = site.pump.heading_degrees.map(heading => heading.to_radians())
+
+  var settled = Map<Square, F64>(), front = Heap<Arrival>(), far_enough = F64.infinity()
+  var is_in_lake = Map<Square, Bool>()
+  front.push(Arrival { square: start, distance: 0.0 }, is_nearer)
+  while front.pop(is_nearer) is some(arrival) and arrival.distance <= far_enough {
+    if settled.has(arrival.square) { continue }
+    settled[arrival.square] = arrival.distance
+
+    // An aimed pump may reach a far square ahead of it before a near one behind it.
+    if settled.size == count {
+      stretch = if aim is none { 1.0 } else { (1.0 + aim_strength) / (1.0 - aim_strength) }
+      far_enough = arrival.distance * stretch
+    }
+
+    for square in arrival.square.neighbours() {
+      if settled.has(square) { continue }
+      if is_in_lake.get_or_insert_by(square, () => site.is_in_lake(square)) {
+        front.push(Arrival { square, distance: distance_to(square, settled) }, is_nearer)
+      }
+    }
+  }
+
+  var squares = settled.keys()
+  if aim is some(angle) {
+    squares.sort_by(square => {
+      ahead = F64(square.x - start.x) * angle.sin() + F64(square.y - start.y) * angle.cos()
+      settled[square] - aim_strength * ahead
+    })
+  }
+
+  squares.truncate(count)
+  squares
+}
+
+fn is_nearer(a: Arrival, b: Arrival) -> Bool { a.distance < b.distance }
+
+// Works out the distance to a square from those of its settled neighbours, of which it needs one.
+fn distance_to(square: Square, settled: Map<Square, F64>) -> F64 {
+  [east, north, west, south] =
+    arrays.map(square.neighbours(), neighbour => { settled.get(neighbour) else F64.infinity() })
+
+  across = min(east, west)
+  along = min(north, south)
+  gap = (across - along).abs()
+  if gap >= 1.0 { return min(across, along) + 1.0 }
+  (across + along + (2.0 - gap * gap).sqrt()) / 2.0
+}

@@ -1,0 +1,103 @@
+import ./grid { Point }
+import ./samples { at, club, rectangle }
+import ./site { Pump }
+
+// The pump is in the middle of square (0, 0), far from any shore.
+fn open_lake(litres_per_second: F64, heading_degrees: F64?) -> Site {
+  pump = Pump { position: at(0.125, 0.125), litres_per_second, heading_degrees }
+  Site { ..club(), shoreline: rectangle(-500.0, -500.0, 500.0, 500.0), pump }
+}
+
+// Returns how many squares the current covers in a straight line from square (0, 0).
+fn reach(warmth: Map<Square, F64>, east: Int, north: Int) -> Int {
+  var steps = 0
+  while warmth.has(Square { x: (steps + 1) * east, y: (steps + 1) * north }) { steps += 1 }
+  steps
+}
+
+// 10 litres a second cover 200 square metres, a circle with a radius of 32 squares.
+test "a pump that points straight up spreads its water in a circle" {
+  warmth = warmth_by_square(open_lake(10.0, none))
+  expect warmth.size == 200 * 16
+  for (east, north) in [(1, 0), (0, 1), (-1, 0), (0, -1)] {
+    expect reach(warmth, east, north) == 32
+    expect reach(warmth, east + north, north - east) == 22
+  }
+}
+
+test "the heat fades with distance" {
+  warmth = warmth_by_square(open_lake(10.0, none))
+  for x in 0..32 {
+    expect warmth[Square { x, y: 0 }] > warmth[Square { x: x + 1, y: 0 }]
+  }
+
+  // Two metres out, 9.4 litres a second are still up, and move at 7.5 mm/s. Ashton's formula gives
+  // 51 W/m2 for each degree, and the water has lost 3% of its warmth.
+  expect 48.0 < warmth[Square { x: 8, y: 0 }] < 53.0
+}
+
+test "an aimed pump reaches three times as far ahead as behind" {
+  (heading, east, north) = each((0.0, 0, 1), (90.0, 1, 0), (225.0, -1, -1))
+  warmth = warmth_by_square(open_lake(10.0, heading))
+  expect warmth.size == 200 * 16
+  expect 2.8 < F64(reach(warmth, east, north)) / F64(reach(warmth, -east, -north)) < 3.2
+}
+
+// A spit of land, half a metre wide, comes up from the south just east of the pump.
+fn lake_with_spit(tip: F64) -> Site {
+  spit: List<Point> = [at(1.0, -50.0), at(1.0, tip), at(1.5, tip), at(1.5, -50.0)]
+  shore = [at(50.0, -50.0), at(50.0, 50.0), at(-50.0, 50.0), at(-50.0, -50.0)]
+  Site { ..open_lake(10.0, none), shoreline: spit + shore }
+}
+
+test "the water goes around a spit, and not across it" {
+  behind = at(2.0, 0.0).square()
+  expect not warmth_by_square(lake_with_spit(20.0)).has(behind)
+
+  around = warmth_by_square(lake_with_spit(2.0))
+  expect 0.0 < around[behind] < around[at(-2.0, 0.0).square()] / 2.0
+}
+
+test "a narrow inlet carries the water further" {
+  inlet = Site { ..open_lake(10.0, none), shoreline: rectangle(-1.0, -1.0, 500.0, 1.0) }
+  expect reach(warmth_by_square(inlet), 1, 0) == 99 * 4 - 1
+}
+
+test "the current covers all of a small pond" {
+  pond = Site { ..open_lake(10.0, none), shoreline: rectangle(-1.0, -1.0, 1.0, 1.0) }
+  expect warmth_by_square(pond).size == 64
+}
+
+type Flow = Int where 1 <= it <= 4
+type Heading = Int where 0 <= it <= 360
+type Corners = List<(i8, i8)> where it.size <= 8
+
+test "on any shore, the water stays connected to the pump and makes no heat" (
+  corners: Corners,
+  flow: Flow,
+  heading: Heading?,
+) {
+  shoreline = rectangle(-9.0, -9.0, 9.0, 9.0)
+    + corners.map(((east, north)) => at(F64(east) / 8.0, F64(north) / 8.0))
+  site = Site { ..open_lake(F64(flow), heading.map(degrees => F64(degrees))), shoreline }
+  if not site.is_in_lake(Square { x: 0, y: 0 }) { return }
+
+  warmth = warmth_by_square(site)
+  var watts = 0.0
+  for square, heat in warmth {
+    expect site.is_in_lake(square) and heat >= 0.0
+    watts += heat / 16.0
+  }
+
+  expect watts <= F64(flow) * 4200.0
+
+  var connected = Set.of([Square { x: 0, y: 0 }]), to_visit = connected.keys()
+  while to_visit.pop() is some(square) {
+    for (east, north) in [(1, 0), (0, 1), (-1, 0), (0, -1)] {
+      next = Square { x: square.x + east, y: square.y + north }
+      if warmth.has(next) and connected.add(next) { to_visit.push(next) }
+    }
+  }
+
+  expect connected.size == warmth.size
+}

@@ -1,1 +1,92 @@
 // Works out how a pump and volunteers keep a swimming hole open in a frozen lake.
+
+import ./column { Column, Layer }
+import ./current
+import ./grid { Point, Square }
+import ./hazard { Hazard }
+import ./site { Site, SiteProblem }
+import ./weather { Hour, Reading }
+
+// A square that the pump's current or the volunteers can reach.
+type Patch { column: Column, pump_warmth: F64 = 0.0, is_in_hole: Bool = false }
+
+// The lake's ice, as of the last hour that it was given.
+pub type Lake {
+  site: Site,
+  patches: Map<Square, Patch>,
+  // All the other squares have the same history, so they share one column.
+  undisturbed: Column,
+}
+
+// Starts a lake, with the site's first cover all over it.
+export fn Lake.new(site: Site) -> Lake fails SiteProblem {
+  if site.problem() is some(problem) { fail problem }
+  column = site.first_cover.column() else panic("the site has been checked")
+
+  var patches = Map<Square, Patch>()
+  for square, pump_warmth in current.warmth_by_square(site) {
+    if site.ground_at(square) is :water { patches[square] = Patch { column, pump_warmth } }
+  }
+
+  for square in site.hole_squares() {
+    patches.get_or_insert(square, Patch { column }).is_in_hole = true
+  }
+
+  Lake { site, patches, undisturbed: column }
+}
+
+// The first reading that's out of range. `hour` is its position in the list, counted from 0.
+pub data BadHour { hour: Int, reading: Reading }
+
+// Takes the lake through some hours, in order. If any of them is bad, none of them passes.
+export fn Lake.pass_hours(edit self, hours: [Hour]) fails BadHour {
+  // Rule 7. A mistyped entry is refused, and leaves the lake as it was.
+  claim fails == hours.any(hour => hour.bad_reading() is not none)
+  claim if fails { identical(self, old self) }
+
+  for at, hour in hours {
+    if hour.bad_reading() is some(reading) { fail BadHour { hour: at, reading } }
+  }
+
+  for hour in hours {
+    hour.act_on(edit @undisturbed, 0.0)
+    for _, edit patch in @patches { hour.act_on(edit patch.column, patch.pump_warmth) }
+  }
+}
+
+// One column of the lake. Its layers are listed from the bottom up, and add up to `total`, which is
+// in micrometres. Open water has none.
+pub data Profile { layers: List<Layer>, total: Int, hazard: Hazard }
+
+pub type Spot = off_map | land | dock | lake(Profile)
+
+// Returns what's in the square that a point is in.
+export fn Lake.spot_at(self, point: Point) -> Spot {
+  claim if result is :lake(profile) {
+    // Rules 1 and 2. The layers are in order, and add up to the total.
+    column.is_in_order(profile.layers)
+      and profile.layers.sum(layer => layer.thickness) == profile.total
+      and (profile.hazard is :open_water) == (profile.total == 0)
+  }
+
+  if not point.is_on_map() { return :off_map }
+
+  square = point.square()
+  match @site.ground_at(square) {
+    :land => :land
+    :dock => :dock
+    :water => :lake(@profile_of(@patches.get(square)?.column else @undisturbed))
+  }
+}
+
+// Returns the column that the lake has wherever the pump and the volunteers don't reach.
+export fn Lake.undisturbed_profile(self) -> Profile {
+  claim column.is_in_order(result.layers)
+  claim result.layers.sum(layer => layer.thickness) == result.total
+
+  @profile_of(@undisturbed)
+}
+
+fn Lake.profile_of(self, ice: Column) -> Profile {
+  Profile { layers: ice.layers(), total: ice.total(), hazard: hazard.of(ice, @undisturbed) }
+}

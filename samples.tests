@@ -1,7 +1,7 @@
 // Inputs that several modules' tests share.
 
 import ./grid { Point }
-import ./site { Pump, Site }
+import ./site { Cover, Pump, Site }
 import ./weather { Hour }
 
 // A dark, dry hour with a light wind, and the pump off.
@@ -62,5 +62,6 @@ pub fn club() -> Site {
     dock: rectangle(-1.0, -2.0, 1.0, 8.0),
     hole: rectangle(-2.0, 8.0, 2.0, 11.0),
     pump: Pump { position: at(0.0, 9.0), litres_per_second: 20.0, heading_degrees: none },
+    first_cover: Cover { black_ice: 200_000, snow_ice: 0, snow: 0 },
   }
 }

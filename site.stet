@@ -1,5 +1,6 @@
 // The club's shoreline, dock, swimming hole and pump.
 
+import ./column { Column }
 import ./grid { Point, Square }
 
 // How far the swimming hole may stretch from west to east, or from south to north, in metres. Each
@@ -16,6 +17,10 @@ pub data Pump {
   heading_degrees: F64?,
 }
 
+// What covers the whole lake at the start, in micrometres, each from 0 to 5,000,000. Zeros mean
+// open water that's ready to freeze.
+pub data Cover { black_ice: Int, snow_ice: Int, snow: Int }
+
 // Each polygon lists its corners in order, in either direction.
 pub data Site {
   // The edge of the whole lake, with the water inside it.
@@ -25,19 +30,24 @@ pub data Site {
   // The part that the volunteers keep clear. Any of it that's on land or under the dock is ignored.
   hole: List<Point>,
   pump: Pump,
+  first_cover: Cover,
 }
 
-// What's wrong with a site. A polygon is bad if it has fewer than three corners, or one that's off
-// the map.
-pub type SiteProblem =
-  | bad_shoreline
-  | bad_dock
-  | bad_hole
-  | hole_too_large
-  | hole_has_no_water
-  | pump_outside_lake
-  | bad_flow
-  | bad_heading
+// What's wrong with a site.
+pub table SiteProblem | reason: Str {
+  bad_shoreline       | "the shoreline needs at least three corners, all on the map"
+  bad_dock            | "the dock needs at least three corners, all on the map"
+  bad_hole            | "the hole needs at least three corners, all on the map"
+  hole_too_large      | "the hole is more than 100 metres across"
+  hole_has_no_water   | "the hole is too small, or is all on land or under the dock"
+  pump_outside_lake   | "the pump isn't in the lake"
+  bad_flow            | "the pump's flow has to be from 1 to 500 litres a second"
+  bad_heading         | "the pump's heading has to be from 0 to 360 degrees"
+  bad_cover           | "the first layers have to be from 0 to 5 metres thick, and snow needs ice under it"
+}
+
+// Says what's wrong, in English.
+export fn SiteProblem.message(self) -> Str { @reason }
 
 pub type Ground = land | dock | water
 
@@ -66,9 +76,16 @@ pub fn Site.problem(self) -> SiteProblem? {
   if not position.is_on_map() or not @is_in_lake(position.square()) { return :pump_outside_lake }
   if not 1.0 <= @pump.litres_per_second <= 500.0 { return :bad_flow }
   if @pump.heading_degrees is some(heading) and not 0.0 <= heading <= 360.0 { return :bad_heading }
+  if @first_cover.column() is none { return :bad_cover }
   none
 }
 
 fn is_polygon(corners: [Point]) -> Bool {
   corners.size >= 3 and corners.all(corner => corner.is_on_map())
+}
+
+// Returns none if the cover is impossible.
+pub fn Cover.column(self) -> Column? {
+  if not [@black_ice, @snow_ice, @snow].all(depth => 0 <= depth <= 5_000_000) { return none }
+  Column.dry(@black_ice, @snow_ice, @snow)
 }

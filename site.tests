@@ -48,3 +48,11 @@ test "the pump's flow and heading have to be in range" {
     expect with_pump(Pump { ..pump, heading_degrees: heading }).problem() == :bad_heading
   }
 }
+
+test "the first cover has to be possible" {
+  thickest = Cover { black_ice: 5_000_000, snow_ice: 5_000_000, snow: 5_000_000 }
+  expect Site { ..club(), first_cover: thickest }.problem() is none
+
+  (black_ice, snow_ice, snow) = each((-1, 0, 0), (1, 5_000_001, 0), (1, 0, -1), (0, 0, 1))
+  expect Site { ..club(), first_cover: Cover { black_ice, snow_ice, snow } }.problem() == :bad_cover
+}

@@ -1,0 +1,55 @@
+import ./samples { at, club, hour_at, pumping_at, rectangle }
+
+fn Lake.profile_at(self, east: F64, north: F64) -> Profile {
+  :lake(profile) = @spot_at(at(east, north)) else panic("the test's point is in the lake")
+  profile
+}
+
+// The club's lake, with a pump that's small enough for quick tests. It reaches 5 metres.
+fn small_site() -> Site {
+  Site { ..club(), pump: site.Pump { ..club().pump, litres_per_second: 4.0 } }
+}
+
+fn lake_after(count: Size, hour: Hour, take place: Site = small_site()) -> Lake {
+  var lake = Lake.new(place)
+  lake.pass_hours(List.filled(count, hour))
+  lake
+}
+
+test "a bad site is refused" { expect Lake.new(Site { ..club(), dock: [] }) fails :bad_dock }
+
+test "a spot is off the map, land, dock or lake" {
+  lake = Lake.new(small_site())
+  expect lake.spot_at(at(0.0 / 0.0, 0.0)) == :off_map
+  expect lake.spot_at(at(5.0, -1.0)) == :land
+  expect lake.spot_at(at(0.0, 7.0)) == :dock
+
+  layers: List<Layer> = [Layer { material: :black_ice, thickness: 200_000 }]
+  expect lake.profile_at(0.0, 9.0) == Profile { layers, total: 200_000, hazard: :untested_ice }
+}
+
+test "with the pump off, the whole lake freezes alike" {
+  lake = lake_after(24, hour_at(-10.0))
+  expect lake.undisturbed_profile().total > 200_000
+  expect lake.profile_at(0.0, 9.0) == lake.undisturbed_profile()
+}
+
+test "the pump opens the ice above it, thins it further out, and leaves the rest alone" {
+  lake = lake_after(72, pumping_at(-5.0))
+  expect lake.profile_at(0.0, 9.0).hazard == :open_water
+  expect lake.profile_at(0.0, 12.0).hazard == :thinned_ice
+  expect lake.profile_at(0.0, 12.0).total < lake.profile_at(0.0, 13.0).total
+  expect lake.profile_at(0.0, 15.0) == lake_after(72, hour_at(-5.0)).undisturbed_profile()
+}
+
+test "the current passes under the dock" {
+  pump = site.Pump { ..small_site().pump, position: at(-1.5, 4.0) }
+  lake = lake_after(1, pumping_at(-5.0), Site { ..club(), pump })
+  expect lake.profile_at(1.5, 4.0).hazard == :thinned_ice
+}
+
+test "a bad hour is named, and the good ones before it don't pass" {
+  var lake = Lake.new(small_site())
+  expect lake.pass_hours([hour_at(-10.0), hour_at(-100.0)]) fails BadHour { hour: 1, reading: :air }
+  expect lake.undisturbed_profile().total == 200_000
+}

@@ -1,0 +1,17 @@
+fn hazard_beside_lake(black_ice: Size, snow_ice: Size, snow: Size) -> Hazard {
+  undisturbed = Column.dry(300, 100, 0) else panic("it has no snow")
+  of(Column.dry(black_ice, snow_ice, snow) else panic("the snow lies on ice"), undisturbed)
+}
+
+test hazard_beside_lake {
+  0, 0, 0         => :open_water
+  300, 99, 500    => :thinned_ice
+  299, 500, 0     => :thinned_ice
+  300, 100, 0     => :untested_ice
+  5_000_000, 0, 0 => :untested_ice
+}
+
+test "no hazard's name or warning speaks of safety" {
+  hazard = each(Hazard.all)
+  expect not "{hazard.name} {hazard.warning()}".lower_ascii().contains("safe")
+}

@@ -1,0 +1,104 @@
+// Calls each export from C, as the club's program would.
+
+#include "avanto.h"
+#include <math.h>
+#include <stdio.h>
+#include <stdlib.h>
+#include <string.h>
+
+#define CHECK(condition) \
+  do { \
+    if (!(condition)) { \
+      fprintf(stderr, "%s:%d: failed: %s\n", __FILE__, __LINE__, #condition); \
+      exit(1); \
+    } \
+  } while (0)
+
+static avanto_Point shoreline[] = {{-500, 0}, {500, 0}, {500, 800}, {-500, 800}};
+static avanto_Point dock[] = {{-1, -2}, {1, -2}, {1, 8}, {-1, 8}};
+static avanto_Point hole[] = {{-2, 8}, {2, 8}, {2, 11}, {-2, 11}};
+
+static avanto_Site club_site(void) {
+  return (avanto_Site){
+      .shoreline = {shoreline, 4, 0},
+      .dock = {dock, 4, 0},
+      .hole = {hole, 4, 0},
+      .pump = {.position = {0, 9}, .litres_per_second = 20},
+      .first_cover = {.black_ice = 200000},
+  };
+}
+
+static avanto_Lake new_lake(avanto_Site site) {
+  avanto_LakeOrSiteProblem made = avanto_Lake_new(&site);
+  CHECK(made.kind == avanto_LakeOrSiteProblem_ok);
+  return made.ok;
+}
+
+static void pass(avanto_Lake *lake, int count, avanto_Hour hour) {
+  for (int i = 0; i < count; i++) {
+    CHECK(avanto_Lake_pass_hours(lake, (avanto_HourSlice){&hour, 1}).kind == avanto_NothingOrBadHour_ok);
+  }
+}
+
+static bool starts_with(avanto_Str text, const char *prefix) {
+  return text.size >= strlen(prefix) && memcmp(text.data, prefix, strlen(prefix)) == 0;
+}
+
+static void bad_site_is_refused(void) {
+  avanto_Site site = club_site();
+  site.pump.position.north = -5;
+  avanto_LakeOrSiteProblem made = avanto_Lake_new(&site);
+  CHECK(made.kind == avanto_LakeOrSiteProblem_failed);
+  CHECK(made.failed == avanto_SiteProblem_pump_outside_lake);
+  CHECK(starts_with(avanto_SiteProblem_message(made.failed), "the pump isn't in the lake"));
+
+  made = avanto_Lake_new(&(avanto_Site){0});
+  CHECK(made.kind == avanto_LakeOrSiteProblem_failed && made.failed == avanto_SiteProblem_bad_shoreline);
+}
+
+static void bad_weather_changes_nothing(void) {
+  avanto_Lake lake = new_lake(club_site());
+  avanto_Hour hours[] = {{.air_celsius = -20}, {.wind_metres_per_second = NAN}};
+  avanto_NothingOrBadHour passed = avanto_Lake_pass_hours(&lake, (avanto_HourSlice){hours, 2});
+  CHECK(passed.kind == avanto_NothingOrBadHour_failed);
+  CHECK(passed.failed.hour == 1 && passed.failed.reading == avanto_Reading_wind);
+
+  avanto_Profile profile = avanto_Lake_undisturbed_profile(&lake);
+  CHECK(profile.total == 200000);
+  avanto_drop_Profile(&profile);
+  avanto_drop_Lake(&lake);
+}
+
+static void heavy_snow_floods_the_ice(void) {
+  avanto_Lake lake = new_lake(club_site());
+  pass(&lake, 20, (avanto_Hour){.precipitation_millimetres = 3});
+
+  avanto_Spot spot = avanto_Lake_spot_at(&lake, &(avanto_Point){100, 100});
+  CHECK(spot.kind == avanto_Spot_lake && spot.lake.layers.size == 3);
+  const avanto_Layer *layers = spot.lake.layers.data;
+  CHECK(layers[0].material == avanto_Material_black_ice);
+  CHECK(layers[1].material == avanto_Material_slush);
+  CHECK(layers[2].material == avanto_Material_snow);
+  CHECK(layers[0].thickness + layers[1].thickness + layers[2].thickness == spot.lake.total);
+  avanto_drop_Spot(&spot);
+  avanto_drop_Lake(&lake);
+}
+
+static void thickest_ice_still_has_a_warning(void) {
+  avanto_Site site = club_site();
+  site.first_cover.black_ice = 5000000;
+  avanto_Lake lake = new_lake(site);
+
+  avanto_Profile profile = avanto_Lake_undisturbed_profile(&lake);
+  CHECK(profile.hazard == avanto_Hazard_untested_ice);
+  CHECK(starts_with(avanto_Hazard_warning(profile.hazard), "Danger: "));
+  avanto_drop_Profile(&profile);
+  avanto_drop_Lake(&lake);
+}
+
+int main(void) {
+  bad_site_is_refused();
+  bad_weather_changes_nothing();
+  heavy_snow_floods_the_ice();
+  thickest_ice_still_has_a_warning();
+}

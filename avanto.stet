@@ -90,3 +90,27 @@ export fn Lake.undisturbed_profile(self) -> Profile {
 fn Lake.profile_of(self, ice: Column) -> Profile {
   Profile { layers: ice.layers(), total: ice.total(), hazard: hazard.of(ice, @undisturbed) }
 }
+
+// A square of thinned ice. `ice` is the thickness of all its solid ice, and `black_ice` of the
+// stronger part of that, in micrometres.
+pub data ThinnedSquare { square: Square, ice: Int, black_ice: Int }
+
+// Lists every square whose ice is thinner than the undisturbed ice, or has less black ice. Ice that
+// isn't listed may be dangerous too.
+export fn Lake.thinned_ice(self) -> List<ThinnedSquare> {
+  // Rule 4. No thinned ice is left out.
+  claim every square, patch in @patches {
+    if patch.column.exact_ice() > 0
+        and (patch.column.exact_ice() < @undisturbed.exact_ice()
+          or patch.column.black_ice < @undisturbed.black_ice) {
+      any listed in result {
+        listed.square == square and listed.ice == patch.column.exact_ice()
+      }
+    }
+  }
+
+  @patches.filter_map((square, patch) => {
+    if hazard.of(patch.column, @undisturbed) is not :thinned_ice { return none }
+    ThinnedSquare { square, ice: patch.column.ice(), black_ice: patch.column.black_ice }
+  })
+}

@@ -1,4 +1,4 @@
-import ./samples { at, club, hour_at, pumping_at, rectangle }
+import ./samples { AnyHour, at, club, hour_at, pumping_at, rectangle }
 
 fn Lake.profile_at(self, east: F64, north: F64) -> Profile {
   :lake(profile) = @spot_at(at(east, north)) else panic("the test's point is in the lake")
@@ -52,4 +52,36 @@ test "a bad hour is named, and the good ones before it don't pass" {
   var lake = Lake.new(small_site())
   expect lake.pass_hours([hour_at(-10.0), hour_at(-100.0)]) fails BadHour { hour: 1, reading: :air }
   expect lake.undisturbed_profile().total == 200_000
+}
+
+type Hours = List<AnyHour> where it.size <= 12
+
+// Returns every square within 8 metres of the pump, which is further than it or the hole reaches.
+fn squares_nearby() -> List<Square> { grid.squares_inside(rectangle(-8.0, 1.0, 8.0, 17.0)) }
+
+fn Lake.nearby(self, wanted: Hazard) -> Set<Square> {
+  Set.of(squares_nearby().filter(square => {
+    @spot_at(square.centre()) is :lake(profile) and profile.hazard == wanted
+  }))
+}
+
+test "no ice is thinned until the pump has run" {
+  expect lake_after(24, hour_at(-10.0)).thinned_ice().is_empty()
+  expect lake_after(1, pumping_at(-10.0)).thinned_ice().size > 1000
+}
+
+test "ice that has closed over the opening is listed as thinned" {
+  var lake = lake_after(72, pumping_at(-5.0))
+  square = at(0.0, 9.0).square()
+  expect not lake.thinned_ice().any(thinned => thinned.square == square)
+
+  // The air takes 200 W/m2 and the lake bed gives 2, which makes 2.3 mm of ice in an hour.
+  lake.pass_hours([hour_at(-10.0)])
+  expect lake.thinned_ice().has(ThinnedSquare { square, ice: 2329, black_ice: 2329 })
+}
+
+test "the thinned ice is just the spots that are marked as thinned" (hours: Hours) {
+  var lake = lake_after(24, pumping_at(-5.0))
+  lake.pass_hours(hours.map(hour => hour.hour()))
+  expect Set.of(lake.thinned_ice().map(thinned => thinned.square)) == lake.nearby(:thinned_ice)
 }

@@ -25,7 +25,7 @@ fn square_index(metres: F64) -> Int {
   (metres / square_side).floor().to_int() else panic("the point is on the map")
 }
 
-pub fn Square.centre(self) -> Point {
+export fn Square.centre(self) -> Point {
   Point { east: (F64(@x) + 0.5) * square_side, north: (F64(@y) + 0.5) * square_side }
 }
 

@@ -96,9 +96,31 @@ static void thickest_ice_still_has_a_warning(void) {
   avanto_drop_Lake(&lake);
 }
 
+static const avanto_Hour pumping = {
+    .air_celsius = -5, .wind_metres_per_second = 2.5, .bottom_water_celsius = 3, .is_pump_on = true};
+
+static void pump_thins_the_ice_near_it(void) {
+  avanto_Lake lake = new_lake(club_site());
+  pass(&lake, 72, pumping);
+
+  avanto_Profile undisturbed = avanto_Lake_undisturbed_profile(&lake);
+  avanto_ThinnedSquareList thinned = avanto_Lake_thinned_ice(&lake);
+  CHECK(thinned.size > 1000);
+  for (size_t i = 0; i < thinned.size; i++) {
+    avanto_Point centre = avanto_Square_centre(&thinned.data[i].square);
+    CHECK(hypot(centre.east, centre.north - 9) < 13);
+    CHECK(0 < thinned.data[i].ice && thinned.data[i].ice < undisturbed.total);
+  }
+
+  avanto_drop_ThinnedSquareList(&thinned);
+  avanto_drop_Profile(&undisturbed);
+  avanto_drop_Lake(&lake);
+}
+
 int main(void) {
   bad_site_is_refused();
   bad_weather_changes_nothing();
   heavy_snow_floods_the_ice();
   thickest_ice_still_has_a_warning();
+  pump_thins_the_ice_near_it();
 }

@@ -4,6 +4,7 @@ import ./column { Column, Layer }
 import ./current
 import ./grid { Point, Square }
 import ./hazard { Hazard }
+import ./outline { Outline }
 import ./site { Site, SiteProblem }
 import ./weather { Hour, Reading }
 
@@ -89,6 +90,29 @@ export fn Lake.undisturbed_profile(self) -> Profile {
 
 fn Lake.profile_of(self, ice: Column) -> Profile {
   Profile { layers: ice.layers(), total: ice.total(), hazard: hazard.of(ice, @undisturbed) }
+}
+
+// All of the open water, which may be in several pools. It leaves out what's under the dock.
+pub data Shape { square_metres: F64, outlines: List<Outline> }
+
+// It's `unbounded` when the undisturbed lake has no ice, so that the opening has no edge.
+pub type Opening = closed | open(Shape) | unbounded
+
+// Returns the shape of the open water.
+export fn Lake.opening(self) -> Opening {
+  if @undisturbed.is_open() { return :unbounded }
+
+  open = Set.of(@patches.filter_map((square, patch) => if patch.column.is_open() {
+    square
+  } else {
+    none
+  }))
+
+  if open.is_empty() { return :closed }
+  :open(Shape {
+    square_metres: F64(open.size) * grid.square_area,
+    outlines: outline.trace_all(open),
+  })
 }
 
 // A square of thinned ice. `ice` is the thickness of all its solid ice, and `black_ice` of the

@@ -85,3 +85,44 @@ test "the thinned ice is just the spots that are marked as thinned" (hours: Hour
   lake.pass_hours(hours.map(hour => hour.hour()))
   expect Set.of(lake.thinned_ice().map(thinned => thinned.square)) == lake.nearby(:thinned_ice)
 }
+
+fn Lake.open_area(self) -> F64 {
+  :open(shape) = @opening() else panic("the test expects an opening")
+  shape.square_metres
+}
+
+test "the opening has no edge until the lake freezes, and closes if the pump is off" {
+  open_site = Site {
+    ..small_site(),
+    first_cover: site.Cover { black_ice: 0, snow_ice: 0, snow: 0 },
+  }
+
+  expect lake_after(5, hour_at(2.0), open_site).opening() == :unbounded
+  expect lake_after(5, hour_at(-5.0), open_site).opening() == :closed
+  expect lake_after(5, pumping_at(-5.0), open_site).opening() is :open(_)
+}
+
+test "the opening shrinks in a harder frost, and grows with warmer water" {
+  var lake = lake_after(120, pumping_at(-5.0))
+  mild = lake.open_area()
+  lake.pass_hours([pumping_at(-15.0)])
+  cold = lake.open_area()
+  lake.pass_hours(List.filled(3, Hour { ..pumping_at(-15.0), bottom_water_celsius: 4.0 }))
+  expect cold < lake.open_area() < mild
+}
+
+test "the opening is just the spots that are marked as open water" (hours: Hours) {
+  var lake = lake_after(24, pumping_at(-5.0))
+  lake.pass_hours(hours.map(hour => hour.hour()))
+  open = lake.nearby(:open_water)
+  match lake.opening() {
+    :closed => expect open.is_empty()
+    :unbounded => expect lake.undisturbed_profile().total == 0
+    :open(shape) => {
+      expect shape.square_metres == F64(open.size) / 16.0
+      expect Set.of(squares_nearby().filter(square => {
+        shape.outlines.count(edge => grid.encloses(edge.corners, square.centre())) % 2 == 1
+      })) == open
+    }
+  }
+}

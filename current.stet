@@ -74,8 +74,9 @@ fn whole_part(amount: F64) -> Size {
   Size(amount.to_int() else panic("the pump's flow is in range"))
 }
 
-// A square, and how far the water travels to get there, counted in squares.
-type Arrival { square: Square, distance: F64 }
+// How the water gets to a square. The distance is counted in squares. A route is direct if there's
+// no land in the rectangle between the pump and the square.
+type Route { to: Square, distance: F64, is_direct: Bool }
 
 // Returns the `count` squares that the water reaches first, in order, or fewer in a small pond.
 //
@@ -85,23 +86,23 @@ fn first_reached(site: Site, count: Size) -> List<Square> {
   start = site.pump.position.square()
   aim = site.pump.heading_degrees.map(heading => heading.to_radians())
 
-  var settled = Map<Square, F64>(), front = Heap<Arrival>(), far_enough = F64.infinity()
+  var settled = Map<Square, Route>(), front = Heap<Route>(), far_enough = F64.infinity()
   var is_in_lake = Map<Square, Bool>()
-  front.push(Arrival { square: start, distance: 0.0 }, is_nearer)
-  while front.pop(is_nearer) is some(arrival) and arrival.distance <= far_enough {
-    if settled.has(arrival.square) { continue }
-    settled[arrival.square] = arrival.distance
+  front.push(Route { to: start, distance: 0.0, is_direct: true }, is_nearer)
+  while front.pop(is_nearer) is some(route) and route.distance <= far_enough {
+    if settled.has(route.to) { continue }
+    settled[route.to] = route
 
     // An aimed pump may reach a far square ahead of it before a near one behind it.
     if settled.size == count {
       stretch = if aim is none { 1.0 } else { (1.0 + aim_strength) / (1.0 - aim_strength) }
-      far_enough = arrival.distance * stretch
+      far_enough = route.distance * stretch
     }
 
-    for square in arrival.square.neighbours() {
+    for square in route.to.neighbours() {
       if settled.has(square) { continue }
       if is_in_lake.get_or_insert_by(square, () => site.is_in_lake(square)) {
-        front.push(Arrival { square, distance: distance_to(square, settled) }, is_nearer)
+        front.push(route_to(square, start, settled), is_nearer)
       }
     }
   }
@@ -110,7 +111,7 @@ fn first_reached(site: Site, count: Size) -> List<Square> {
   if aim is some(angle) {
     squares.sort_by(square => {
       ahead = F64(square.x - start.x) * angle.sin() + F64(square.y - start.y) * angle.cos()
-      settled[square] - aim_strength * ahead
+      settled[square].distance - aim_strength * ahead
     })
   }
 
@@ -118,12 +119,29 @@ fn first_reached(site: Site, count: Size) -> List<Square> {
   squares
 }
 
-fn is_nearer(a: Arrival, b: Arrival) -> Bool { a.distance < b.distance }
+fn is_nearer(a: Route, b: Route) -> Bool { a.distance < b.distance }
+
+// Marching makes diagonals a little too long, so a direct route is measured exactly.
+fn route_to(square: Square, start: Square, settled: Map<Square, Route>) -> Route {
+  east = square.x - start.x
+  north = square.y - start.y
+  is_direct = (east == 0 or settled.get(square.moved(-east.sign(), 0))?.is_direct == true)
+    and (north == 0 or settled.get(square.moved(0, -north.sign()))?.is_direct == true)
+
+  distance = if is_direct {
+    F64(east * east + north * north).sqrt()
+  } else {
+    marched_distance(square, settled)
+  }
+
+  Route { to: square, distance, is_direct }
+}
 
 // Works out the distance to a square from those of its settled neighbours, of which it needs one.
-fn distance_to(square: Square, settled: Map<Square, F64>) -> F64 {
-  [east, north, west, south] =
-    arrays.map(square.neighbours(), neighbour => { settled.get(neighbour) else F64.infinity() })
+fn marched_distance(square: Square, settled: Map<Square, Route>) -> F64 {
+  [east, north, west, south] = arrays.map(square.neighbours(), neighbour => {
+    settled.get(neighbour)?.distance else F64.infinity()
+  })
 
   across = min(east, west)
   along = min(north, south)

@@ -15,19 +15,19 @@ fn reach(warmth: Map<Square, F64>, east: Int, north: Int) -> Int {
   steps
 }
 
-// 10 litres a second cover 200 square metres, a circle with a radius of 32 squares.
+// 10 litres a second cover 200 square metres, a circle with a radius of 31.9 squares.
 test "a pump that points straight up spreads its water in a circle" {
   warmth = warmth_by_square(open_lake(10.0, none))
   expect warmth.size == 200 * 16
   for (east, north) in [(1, 0), (0, 1), (-1, 0), (0, -1)] {
-    expect reach(warmth, east, north) == 32
+    expect reach(warmth, east, north) == 31
     expect reach(warmth, east + north, north - east) == 22
   }
 }
 
 test "the heat fades with distance" {
   warmth = warmth_by_square(open_lake(10.0, none))
-  for x in 0..32 {
+  for x in 0..31 {
     expect warmth[Square { x, y: 0 }] > warmth[Square { x: x + 1, y: 0 }]
   }
 

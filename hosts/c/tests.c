@@ -117,10 +117,32 @@ static void pump_thins_the_ice_near_it(void) {
   avanto_drop_Lake(&lake);
 }
 
+static void pump_opens_a_round_hole(void) {
+  avanto_Site site = club_site();
+  site.pump.position = (avanto_Point){0.125, 50.125};
+  avanto_Lake lake = new_lake(site);
+  pass(&lake, 240, pumping);
+
+  avanto_Opening opening = avanto_Lake_opening(&lake);
+  CHECK(opening.kind == avanto_Opening_open && opening.open.outlines.size == 1);
+  double radius = sqrt(opening.open.square_metres / M_PI);
+  CHECK(radius > 3);
+
+  avanto_PointList corners = opening.open.outlines.data[0].corners;
+  for (size_t i = 0; i < corners.size; i++) {
+    double distance = hypot(corners.data[i].east - 0.125, corners.data[i].north - 50.125);
+    CHECK(fabs(distance - radius) < avanto_square_side);
+  }
+
+  avanto_drop_Opening(&opening);
+  avanto_drop_Lake(&lake);
+}
+
 int main(void) {
   bad_site_is_refused();
   bad_weather_changes_nothing();
   heavy_snow_floods_the_ice();
   thickest_ice_still_has_a_warning();
   pump_thins_the_ice_near_it();
+  pump_opens_a_round_hole();
 }

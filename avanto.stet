@@ -1,5 +1,6 @@
 // Works out how a pump and volunteers keep a swimming hole open in a frozen lake.
 
+import ./chopping { Chopping }
 import ./column { Column, Layer }
 import ./current
 import ./grid { Point, Square }
@@ -53,6 +54,36 @@ export fn Lake.pass_hours(edit self, hours: [Hour]) fails BadHour {
     hour.act_on(edit @undisturbed, 0.0)
     for _, edit patch in @patches { hour.act_on(edit patch.column, patch.pump_warmth) }
   }
+}
+
+// Returns the work that it would take to clear the swimming hole now.
+export fn Lake.chopping_work(self) -> Chopping {
+  claim (result.minutes > 0)
+    == any _, patch in @patches { patch.is_in_hole and not patch.column.is_open() }
+
+  chopping.work_for(@patches.filter_map((_, patch) => if patch.is_in_hole {
+    patch.column
+  } else {
+    none
+  }))
+}
+
+// Has the volunteers clear the swimming hole, and returns the work that it took.
+export fn Lake.chop(edit self) -> Chopping {
+  // Rule 6. Chopping clears the whole hole and nothing else.
+  claim every square, before in old @patches {
+    @patches.get(square) is some(after)
+      and if before.is_in_hole { after.column.is_open() } else { identical(after, before) }
+  }
+
+  claim identical(@undisturbed, old @undisturbed)
+
+  work = @chopping_work()
+  for _, edit patch in @patches {
+    if patch.is_in_hole { patch.column = Column.open_water() }
+  }
+
+  work
 }
 
 // One column of the lake. Its layers are listed from the bottom up, and add up to `total`, which is

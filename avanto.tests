@@ -126,3 +126,54 @@ test "the opening is just the spots that are marked as open water" (hours: Hours
     }
   }
 }
+
+// 12 square metres of black ice, 20 cm thick, weigh 2200.8 kg.
+test "chopping leaves an opening in the shape of the hole" {
+  var lake = Lake.new(small_site())
+  expect lake.chop()
+    == Chopping { square_metres: 12.0, thickest_ice: 200_000, kilograms: 2201, minutes: 12 + 111 }
+
+  corners: List<Point> = [at(2.0, 8.0), at(2.0, 11.0), at(-2.0, 11.0), at(-2.0, 8.0)]
+  expect lake.opening() == :open(Shape { square_metres: 12.0, outlines: [Outline { corners }] })
+}
+
+test "a hole that's out of the pump's reach is chopped too, and refreezes as thinned ice" {
+  var lake = Lake.new(Site { ..small_site(), hole: rectangle(20.0, 8.0, 21.0, 9.0) })
+  expect lake.chop().square_metres == 1.0
+
+  lake.pass_hours([pumping_at(-10.0)])
+  expect lake.profile_at(20.5, 8.5).hazard == :thinned_ice
+  expect lake.chopping_work().thickest_ice == 2329
+}
+
+test "the longer the pump runs at night, the less there is to chop" {
+  kilograms = [0, 6, 12].map(pumped => {
+    var lake = Lake.new(small_site())
+    _ = lake.chop()
+    lake.pass_hours(List.filled(12 - pumped, hour_at(-8.0)) + List.filled(pumped, pumping_at(-8.0)))
+    lake.chop().kilograms
+  })
+
+  expect kilograms[0] > kilograms[1] > kilograms[2]
+}
+
+// Adds up the weight of all the layers near the pump, in milligrams per square metre.
+fn Lake.weight_nearby(self) -> Int {
+  squares_nearby().sum(square => {
+    :lake(profile) = @spot_at(square.centre()) else return 0
+    profile.layers.sum(layer => layer.thickness * layer.material.density)
+  })
+}
+
+test "the reported work is what chopping takes off the lake" (hours: Hours) {
+  var lake = lake_after(12, pumping_at(-5.0))
+  lake.pass_hours(hours.map(hour => hour.hour()))
+  weight = lake.weight_nearby()
+  open = lake.nearby(:open_water).size
+  planned = lake.chopping_work()
+
+  expect lake.chop() == planned
+  expect planned.kilograms == (weight - lake.weight_nearby()).ceil_div(16 * 1_000_000)
+  expect planned.square_metres == F64(lake.nearby(:open_water).size - open) / 16.0
+  expect lake.chopping_work().minutes == 0
+}

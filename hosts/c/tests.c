@@ -138,6 +138,18 @@ static void pump_opens_a_round_hole(void) {
   avanto_drop_Lake(&lake);
 }
 
+static void chopping_opens_the_hole(void) {
+  avanto_Lake lake = new_lake(club_site());
+  CHECK(avanto_Lake_chopping_work(&lake).kilograms == 2201);
+  CHECK(avanto_Lake_chop(&lake).kilograms == 2201);
+  CHECK(avanto_Lake_chopping_work(&lake).minutes == 0);
+
+  avanto_Opening opening = avanto_Lake_opening(&lake);
+  CHECK(opening.kind == avanto_Opening_open && opening.open.square_metres == 12);
+  avanto_drop_Opening(&opening);
+  avanto_drop_Lake(&lake);
+}
+
 int main(void) {
   bad_site_is_refused();
   bad_weather_changes_nothing();
@@ -145,4 +157,5 @@ int main(void) {
   thickest_ice_still_has_a_warning();
   pump_thins_the_ice_near_it();
   pump_opens_a_round_hole();
+  chopping_opens_the_hole();
 }

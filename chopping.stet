@@ -1,0 +1,40 @@
+// Estimates the work of clearing the swimming hole by hand.
+
+import ./column { Column }
+import ./grid
+
+// The work of clearing the hole. Every number is 0 if it's already clear.
+pub data Chopping {
+  // How much of the hole is covered.
+  square_metres: F64,
+  // The most solid ice in any one column, in micrometres.
+  thickest_ice: Int,
+  // All the ice, slush and snow that has to be lifted out, rounded up.
+  kilograms: Int,
+  // How long it takes one volunteer, rounded up.
+  minutes: Int,
+}
+
+// A column's weight is in milligrams per square metre, and a square is a sixteenth of that.
+const weight_per_kilogram = 16_000_000
+
+// These rates are guesses. Even a thin skin has to be broken up and skimmed, at a square metre a
+// minute, and then a volunteer cuts and lifts 20 kilograms a minute.
+const squares_skimmed_per_minute = 16
+const kilograms_lifted_per_minute = 20
+
+// Returns the work of clearing one square for each of these columns.
+pub fn work_for(columns: [Column]) -> Chopping {
+  // Ice is never rounded down to no work, and clear water takes none.
+  claim (result.minutes > 0) == columns.any(column => not column.is_open())
+
+  covered = columns.count(column => not column.is_open())
+  kilograms = columns.sum(column => column.weight()).ceil_div(weight_per_kilogram)
+  Chopping {
+    square_metres: F64(covered) * grid.square_area,
+    thickest_ice: columns.map(column => column.ice()).max() else 0,
+    kilograms,
+    minutes: covered.ceil_div(squares_skimmed_per_minute)
+      + kilograms.ceil_div(kilograms_lifted_per_minute),
+  }
+}

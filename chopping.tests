@@ -1,0 +1,21 @@
+fn squares_of(count: Size, black_ice: Size, snow_ice: Size, snow: Size) -> List<Column> {
+  List.filled(count, Column.dry(black_ice, snow_ice, snow) else panic("the snow lies on ice"))
+}
+
+test "clear water takes no work" {
+  expect work_for(squares_of(50, 0, 0, 0))
+    == Chopping { square_metres: 0.0, thickest_ice: 0, kilograms: 0, minutes: 0 }
+}
+
+test "the thinnest skin takes some work" {
+  expect work_for(squares_of(1, 1, 0, 0))
+    == Chopping { square_metres: 0.0625, thickest_ice: 1, kilograms: 1, minutes: 2 }
+}
+
+// One square metre has 91.7 kg of black ice, and two have 36 kg of snow ice and 6 kg of snow.
+test "the work covers every layer of every square" {
+  columns =
+    squares_of(16, 100_000, 0, 0) + squares_of(32, 0, 20_000, 10_000) + squares_of(9, 0, 0, 0)
+  expect work_for(columns)
+    == Chopping { square_metres: 3.0, thickest_ice: 100_000, kilograms: 134, minutes: 3 + 7 }
+}

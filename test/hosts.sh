@@ -10,3 +10,18 @@ compile() {
 
 compile tests
 dist/tests
+
+compile club
+dist/club 18 7 < hosts/c/january.txt > dist/january.out
+diff hosts/c/january.expected dist/january.out
+
+# Expects the club's program to refuse a line of weather, with this message.
+refuses() {
+  status=0
+  echo "$1" | dist/club 18 7 > /dev/null 2> dist/refusal.out || status=$?
+  test "$status" = 1
+  test "$(cat dist/refusal.out)" = "$2"
+}
+
+refuses '-6 -3 200 40 0 3.2' 'day 1: the wind is out of range'
+refuses '-6 -3 2 40 0' 'day 1: expected six numbers'

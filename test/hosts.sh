@@ -25,3 +25,6 @@ refuses() {
 
 refuses '-6 -3 200 40 0 3.2' 'day 1: the wind is out of range'
 refuses '-6 -3 2 40 0' 'day 1: expected six numbers'
+
+compile largest
+dist/largest

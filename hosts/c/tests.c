@@ -1,18 +1,9 @@
 // Calls each export from C, as the club's program would.
 
 #include "avanto.h"
+#include "check.h"
 #include <math.h>
-#include <stdio.h>
-#include <stdlib.h>
 #include <string.h>
-
-#define CHECK(condition) \
-  do { \
-    if (!(condition)) { \
-      fprintf(stderr, "%s:%d: failed: %s\n", __FILE__, __LINE__, #condition); \
-      exit(1); \
-    } \
-  } while (0)
 
 static avanto_Point shoreline[] = {{-500, 0}, {500, 0}, {500, 800}, {-500, 800}};
 static avanto_Point dock[] = {{-1, -2}, {1, -2}, {1, 8}, {-1, 8}};

@@ -32,6 +32,8 @@ pub type Column {
   claim if @black_ice + @snow_ice == 0 { @floods.is_empty() and @snow == 0 }
   claim every flood in @floods { flood.slush > 0 }
   claim every at in 0..@floods.size - 1 { @floods[at].crust > 0 }
+  // Rule 3. Nothing but a flood makes slush.
+  claim every method except [flood] { @exact_slush() <= old @exact_slush() }
 
 pub fn Column.open_water() -> Column { Column { black_ice: 0, snow_ice: 0, floods: [], snow: 0 } }
 

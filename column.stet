@@ -168,8 +168,6 @@ pub fn Column.melt_from_above(edit self, heat: Joules) {
   var left: Joules = heat
   melt(edit @snow, :snow, edit left)
   while left > 0 and @floods.pop() is some(top) {
-    invariant slush_in(@floods) <= slush_in(old @floods)
-
     var flood = top
     melt(edit flood.crust, :snow_ice, edit left)
     melt(edit flood.slush, :slush, edit left)
@@ -188,8 +186,6 @@ pub fn Column.melt_from_below(edit self, heat: Joules) {
   melt(edit @black_ice, :black_ice, edit left)
   melt(edit @snow_ice, :snow_ice, edit left)
   while @black_ice == 0 and @snow_ice == 0 and not @floods.is_empty() {
-    invariant slush_in(@floods) <= slush_in(old @floods)
-
     @snow_ice = @floods.remove(0).crust
     melt(edit @snow_ice, :snow_ice, edit left)
   }

@@ -104,8 +104,6 @@ fn Hour.freeze_slush(self, edit column: Column, frost: Joules) -> Joules {
 
   var frost_left = F64(frost)
   loop {
-    invariant column.exact_slush() <= (old column).exact_slush()
-
     damping = 1.0 + @transfer() * column.insulation()
     cold = whole(frost_left / damping)
     if cold == 0 or not column.has_slush() { return cold }

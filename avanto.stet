@@ -61,11 +61,8 @@ export fn Lake.chopping_work(self) -> Chopping {
   claim (result.minutes > 0)
     == any _, patch in @patches { patch.is_in_hole and not patch.column.is_open() }
 
-  chopping.work_for(@patches.filter_map((_, patch) => if patch.is_in_hole {
-    patch.column
-  } else {
-    none
-  }))
+  hole = @patches.values().filter(patch => patch.is_in_hole)
+  chopping.work_for(hole.map(patch => patch.column))
 }
 
 // Has the volunteers clear the swimming hole, and returns the work that it took.
@@ -133,11 +130,10 @@ pub type Opening = closed | open(Shape) | unbounded
 export fn Lake.opening(self) -> Opening {
   if @undisturbed.is_open() { return :unbounded }
 
-  open = Set.of(@patches.filter_map((square, patch) => if patch.column.is_open() {
-    square
-  } else {
-    none
-  }))
+  var open = Set<Square>()
+  for square, patch in @patches {
+    if patch.column.is_open() { open.add(square) }
+  }
 
   if open.is_empty() { return :closed }
   :open(Shape {

@@ -4,7 +4,6 @@
 // it heats what's above it. Being denser than water at the freezing point, it also sinks back
 // steadily, so it only covers a limited area.
 
-import arrays
 import math { pi }
 import ./grid { Square }
 import ./site { Site }
@@ -139,12 +138,9 @@ fn route_to(square: Square, start: Square, settled: Map<Square, Route>) -> Route
 
 // Works out the distance to a square from those of its settled neighbours, of which it needs one.
 fn marched_distance(square: Square, settled: Map<Square, Route>) -> F64 {
-  [east, north, west, south] = arrays.map(square.neighbours(), neighbour => {
-    settled.get(neighbour)?.distance else F64.infinity()
-  })
-
-  across = min(east, west)
-  along = min(north, south)
+  distances = square.neighbours().map(next => settled.get(next)?.distance else F64.infinity())
+  across = min(distances[0], distances[2])
+  along = min(distances[1], distances[3])
   gap = (across - along).abs()
   if gap >= 1.0 { return min(across, along) + 1.0 }
   (across + along + (2.0 - gap * gap).sqrt()) / 2.0

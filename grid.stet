@@ -33,6 +33,7 @@ pub fn Square.moved(self, east: Int, north: Int) -> Square {
   Square { x: @x + east, y: @y + north }
 }
 
+// Returns the squares to the east, north, west and south.
 pub fn Square.neighbours(self) -> [Square; 4] {
   [@moved(1, 0), @moved(0, 1), @moved(-1, 0), @moved(0, -1)]
 }

@@ -14,4 +14,18 @@ SPEC.md is a short brief, so these were decided without the club.
 4. No result calls any ice safe to walk on, and thinned ice is never left out of the results.
 5. The pump never gives the ice more heat than it lifts from the bottom, and its water never crosses land.
 6. Chopping clears the whole swimming hole and nothing else, and the work that's reported is what was cleared.
-7. A mistyped entry is refused, and leaves the lake as it was.
+7. An impossible entry is refused, and leaves the lake as it was.
+
+## Other rules
+- A square is land, dock or water according to its centre. So a spit narrower than 25 cm may be missed, and a point within 18 cm of the shore or the dock may be put on the wrong side.
+- The dock counts as land where it's outside the shoreline.
+- Precipitation is snow at 1 °C or colder, and settles at once to 300 kg/m³. Rain and meltwater drain away, and make no slush.
+- Snow that falls in open water melts and chills it. The first ice is always black ice.
+- Flooding happens at the end of each hour, and goes right up to the waterline. A first cover that's overloaded floods in its first hour.
+- Slush freezes from the top, and the black ice doesn't grow until all of it has frozen.
+- A crust thinner than 1 cm floats up on a new flood. A thicker one stays, and gets a new layer of slush on it.
+- Slush and snow fall into the lake when the ice under them melts.
+- The lake bed gives all the ice 2 W/m². So fully loaded ice keeps sinking a little, and may show a film of slush a few micrometres thick.
+- Each litre per second of the pump covers 20 m² before it sinks again. An aimed pump reaches three times as far ahead as behind.
+- The current starts and stops with the hour. Open water stores no heat, and the pump doesn't use up the warm bottom water.
+- Chopping takes one volunteer a minute for each square metre, and a minute for each 20 kg. What's lifted out is carried off the ice.

@@ -42,7 +42,7 @@ pub data BadHour { hour: Int, reading: Reading }
 
 // Takes the lake through some hours, in order. If any of them is bad, none of them passes.
 export fn Lake.pass_hours(edit self, hours: [Hour]) fails BadHour {
-  // Rule 7. A mistyped entry is refused, and leaves the lake as it was.
+  // Rule 7. An impossible entry is refused, and leaves the lake as it was.
   claim fails == hours.any(hour => hour.bad_reading() is not none)
   claim if fails { identical(self, old self) }
 

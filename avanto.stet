@@ -151,14 +151,27 @@ pub data ThinnedSquare { square: Square, ice: Int, black_ice: Int }
 export fn Lake.thinned_ice(self) -> List<ThinnedSquare> {
   // Rule 4. No thinned ice is left out.
   claim every square, patch in @patches {
-    if patch.column.exact_ice() > 0
-        and (patch.column.exact_ice() < @undisturbed.exact_ice()
-          or patch.column.black_ice < @undisturbed.black_ice) {
-      any listed in result {
-        listed.square == square and listed.ice == patch.column.exact_ice()
-      }
+    if hazard.is_thinned(patch.column, @undisturbed) {
+      any listed in result { listed.square == square }
     }
   }
+
+  // Nothing else is listed, and each square is listed with its own thicknesses.
+  claim every listed in result {
+    @patches.get(listed.square) is some(patch)
+      and hazard.is_thinned(patch.column, @undisturbed)
+      and listed.ice == patch.column.exact_ice()
+      and listed.black_ice == patch.column.black_ice
+  }
+
+  // So no listed square looks as strong as the rest of the lake.
+  claim every listed in result {
+    listed.ice < @undisturbed.exact_ice() or listed.black_ice < @undisturbed.black_ice
+  }
+
+  // A caller can count the squares to get their area.
+  claim result.size
+    == @patches.values().count(patch => hazard.is_thinned(patch.column, @undisturbed))
 
   @patches.filter_map((square, patch) => {
     if hazard.of(patch.column, @undisturbed) is not :thinned_ice { return none }

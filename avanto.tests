@@ -80,6 +80,15 @@ test "ice that has closed over the opening is listed as thinned" {
   expect lake.thinned_ice().has(ThinnedSquare { square, ice: 2329, black_ice: 2329 })
 }
 
+test "a thinned square's black ice leaves out its snow ice" {
+  first_cover = site.Cover { black_ice: 100_000, snow_ice: 50_000, snow: 0 }
+  thinned = lake_after(1, pumping_at(0.0), Site { ..small_site(), first_cover }).thinned_ice()
+  expect thinned.size > 1000
+  expect thinned.all(
+    listed => listed.black_ice < 100_000 and listed.ice == listed.black_ice + 50_000
+  )
+}
+
 test "the thinned ice is just the spots that are marked as thinned" (hours: Hours) {
   var lake = lake_after(24, pumping_at(-5.0))
   lake.pass_hours(hours.map(hour => hour.hour()))

@@ -19,9 +19,17 @@ export fn Hazard.warning(self) -> Str {
 
 // Ice is thinned if it has less solid ice than the rest of the lake, by any amount. So is ice that
 // has less black ice, since the snow ice that may have made up the thickness is weaker.
+pub spec fn is_thinned(column: Column, undisturbed: Column) -> Bool {
+  column.exact_ice() > 0
+    and (column.exact_ice() < undisturbed.exact_ice() or column.black_ice < undisturbed.black_ice)
+}
+
 pub fn of(column: Column, undisturbed: Column) -> Hazard {
+  claim (result is :open_water) == (column.exact_ice() == 0)
+  claim (result is :thinned_ice) == is_thinned(column, undisturbed)
+
   if column.is_open() { return :open_water }
 
-  is_thinned = column.ice() < undisturbed.ice() or column.black_ice < undisturbed.black_ice
-  if is_thinned { :thinned_ice } else { :untested_ice }
+  is_weaker = column.ice() < undisturbed.ice() or column.black_ice < undisturbed.black_ice
+  if is_weaker { :thinned_ice } else { :untested_ice }
 }

@@ -56,8 +56,13 @@ export fn Lake.pass_hours(edit self, hours: [Hour]) fails BadHour {
   }
 }
 
+spec fn Lake.hole_columns(self) -> [Column] {
+  @patches.values().filter(patch => patch.is_in_hole).map(patch => patch.column)
+}
+
 // Returns the work that it would take to clear the swimming hole now.
 export fn Lake.chopping_work(self) -> Chopping {
+  claim result.is_work_for(@hole_columns())
   claim (result.minutes > 0)
     == any _, patch in @patches { patch.is_in_hole and not patch.column.is_open() }
 
@@ -73,7 +78,11 @@ export fn Lake.chop(edit self) -> Chopping {
       and if before.is_in_hole { after.column.is_open() } else { identical(after, before) }
   }
 
-  claim identical(@undisturbed, old @undisturbed)
+  claim identical(@undisturbed, old @undisturbed) and identical(@site, old @site)
+  claim every square, _ in @patches { (old @patches).has(square) }
+
+  // The work that's reported is what was cleared.
+  claim result.is_work_for(old @hole_columns())
 
   work = @chopping_work()
   for _, edit patch in @patches {

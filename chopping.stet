@@ -23,8 +23,20 @@ const weight_per_kilogram = 16_000_000
 const squares_skimmed_per_minute = 16
 const kilograms_lifted_per_minute = 20
 
+// Says whether this is the work of clearing these columns, at the rates in NOTES.md.
+pub spec fn Chopping.is_work_for(self, columns: [Column]) -> Bool {
+  covered = columns.count(column => not column.is_open())
+  weight = columns.sum(column => column.exact_weight())
+  (every column in columns { column.exact_ice() <= @thickest_ice })
+    and (@thickest_ice == 0 or any column in columns { column.exact_ice() == @thickest_ice })
+    and (@kilograms - 1) * 16_000_000 < weight <= @kilograms * 16_000_000
+    and @minutes == covered.ceil_div(16) + @kilograms.ceil_div(20)
+}
+
 // Returns the work of clearing one square for each of these columns.
 pub fn work_for(columns: [Column]) -> Chopping {
+  claim result.is_work_for(columns)
+
   // Ice is never rounded down to no work, and clear water takes none.
   claim (result.minutes > 0) == columns.any(column => not column.is_open())
 

@@ -19,3 +19,13 @@ test "the work covers every layer of every square" {
   expect work_for(columns)
     == Chopping { square_metres: 3.0, thickest_ice: 100_000, kilograms: 134, minutes: 3 + 7 }
 }
+
+// A square metre has 275.1 kg of black ice, 18 kg of slush, 9 kg of crust and 27.9 kg of snow.
+test "slush has to be lifted out, but only its crust counts as ice" {
+  var column = Column.dry(300_000, 0, 123_000) else panic("the snow lies on ice")
+  column.flood()
+  _ = column.freeze_top_slush(10_000 * 200)
+  expect column.slush() == 20_000
+  expect work_for(List.filled(16, column))
+    == Chopping { square_metres: 1.0, thickest_ice: 310_000, kilograms: 330, minutes: 1 + 17 }
+}

@@ -43,7 +43,11 @@ pub fn Column.dry(black_ice: Micrometres, snow_ice: Micrometres, snow: Micrometr
   Column { black_ice, snow_ice, floods: [], snow }
 }
 
-pub fn Column.is_open(self) -> Bool { @black_ice == 0 and @snow_ice == 0 }
+pub fn Column.is_open(self) -> Bool {
+  claim result == (@exact_ice() + @exact_slush() + @snow == 0)
+
+  @black_ice == 0 and @snow_ice == 0
+}
 
 pub fn Column.has_slush(self) -> Bool { not @floods.is_empty() }
 
@@ -220,6 +224,8 @@ const water_density = 1000
 const thinnest_fixed_crust = 10_000
 
 pub fn Column.weight(self) -> Int {
+  claim result == @exact_weight()
+
   snow_ice = @ice() - @black_ice
   @black_ice * Material.black_ice.density
     + snow_ice * Material.snow_ice.density
@@ -227,13 +233,16 @@ pub fn Column.weight(self) -> Int {
     + @snow * Material.snow.density
 }
 
+// The weight for claims. It has densities of its own, so that it doesn't share a slip with the
+// code.
+pub spec fn Column.exact_weight(self) -> Int {
+  917 * @black_ice + 900 * (@exact_ice() - @black_ice + @exact_slush()) + 300 * @snow
+}
+
 // How far the underside of the snow is below the waterline, in nanometres. It's negative if the
-// snow is held clear of the water. This is Archimedes' principle, with densities of its own, so
-// that it doesn't share a slip with the code.
+// snow is held clear of the water. This is Archimedes' principle.
 pub spec fn Column.depth_of_snow_under_water(self) -> Int {
-  below_snow = @exact_ice() + @exact_slush()
-  draft = 917 * @black_ice + 900 * (below_snow - @black_ice) + 300 * @snow
-  draft - 1000 * below_snow
+  @exact_weight() - 1000 * (@exact_ice() + @exact_slush())
 }
 
 // Lets lake water into any snow that the load has pushed under, which turns that snow to slush.

@@ -84,6 +84,12 @@ pub fn Hour.act_on(self, edit column: Column, pump_warmth: F64) {
 
 // Returns the depth of the new snow, once it has settled.
 fn Hour.snowfall(self) -> Micrometres {
+  // Precipitation is snow at 1 degree or colder, and rain otherwise.
+  claim if @air_celsius > 1.0 { result == 0 }
+  claim if @air_celsius <= 1.0 and 0.0 <= @precipitation_millimetres <= 200.0 {
+    (F64(result) - @precipitation_millimetres * 10_000.0 / 3.0).abs() <= 0.51
+  }
+
   if @air_celsius > warmest_snowfall_celsius { return 0 }
   whole(@precipitation_millimetres * 1_000_000.0 / F64(Material.snow.density))
 }

@@ -97,6 +97,37 @@ test "the sun melts dark ice faster than snow" {
   expect after_hours(1, sunny, covered(300_000, 50_000)).snow == 50_000 - 2160
 }
 
+// Has 300 mm of black ice, and 30 mm of slush from which the snow has melted.
+fn bare_slush() -> Column {
+  var column = covered(300_000, 123_000)
+  column.flood()
+  column.melt_from_above(93_000 * 100)
+  column
+}
+
+fn bare_snow_ice() -> Column { Column.dry(300_000, 50_000, 0) else panic("it has no snow") }
+
+// An hour of 400 W/m2 is 1440 kJ/m2. A millimetre of slush takes 100 of them, and of snow ice 300.
+test "slush absorbs 60% of the sun, and snow ice 50%" {
+  sunny = Hour { ..hour_at(0.0), sun_watts_per_square_metre: 400.0 }
+  expect after_hours(1, sunny, bare_slush()).slush() == 30_000 - 8640
+  expect after_hours(1, sunny, bare_snow_ice()).layers()[1].thickness == 50_000 - 2400
+}
+
+// At -10 degrees the air takes 200 W/m2, and the lake bed gives 2. A loss of 18 W/m2 for an hour
+// makes 211 micrometres of ice.
+test "open water absorbs 90% of the sun" {
+  (sun, ice) = each((220.0, 0), (200.0, 211))
+  sunny = Hour { ..hour_at(-10.0), sun_watts_per_square_metre: sun }
+  expect after_hours(1, sunny, Column.open_water()).total() == ice
+}
+
+// 3 mm of water make 10 mm of snow, and the air melts 0.72 mm for each degree.
+test "precipitation is snow at 1 degree, and rain just above that" {
+  expect after_hours(1, snowing_at(1.0), covered(300_000, 20_000)).snow == 30_000 - 720
+  expect after_hours(1, snowing_at(1.000001), covered(300_000, 20_000)).snow == 20_000 - 720
+}
+
 // At -10 degrees the air takes 200 W/m2 from open water. The lake bed gives 2, and the pump the
 // rest.
 test "the water stays open just when the pump makes up for the frost" {

@@ -1,3 +1,4 @@
+import ./column { Layer }
 import ./samples { AnyHour, hour_at, pumping_at, snowing_at }
 
 fn covered(black_ice: Micrometres, snow: Micrometres) -> Column {
@@ -151,4 +152,114 @@ test "no ice grows in a thaw, and none melts in a hard frost" (hours: List<AnyHo
     // The lake bed may still take its 24 micrometres.
     if any_hour.air < 0 and any_hour.sun == 0 { expect column.ice() >= before.ice() - 24 }
   }
+}
+
+// A plain heat budget for an hour. It works on a list of layers, and has numbers of its own.
+data Properties { joules_to_melt: F64, sun_absorbed: F64, conductivity: F64 }
+
+// Frost only passes through slush once that has frozen, so it conducts as snow ice does.
+table properties_of(material: Material) -> Properties {
+  :black_ice => Properties { joules_to_melt: 306.0, sun_absorbed: 0.7, conductivity: 2.2 }
+  :snow_ice  => Properties { joules_to_melt: 300.0, sun_absorbed: 0.5, conductivity: 2.0 }
+  :slush     => Properties { joules_to_melt: 100.0, sun_absorbed: 0.6, conductivity: 2.0 }
+  :snow      => Properties { joules_to_melt: 100.0, sun_absorbed: 0.15, conductivity: 0.23 }
+}
+
+fn joules_to_melt(layers: [Layer]) -> F64 {
+  var joules = 0.0
+  for layer in layers {
+    joules += F64(layer.thickness) * properties_of(layer.material).joules_to_melt
+  }
+
+  joules
+}
+
+// Returns the joules that a frost draws through the layers in an hour. It spends as many seconds on
+// each layer of slush as that takes to freeze, and the rest on the lake.
+fn joules_drawn(layers: [Layer], bare_watts: F64, transfer: F64) -> F64 {
+  var drawn = 0.0, seconds_left = 3600.0, resistance = 1.0 / transfer
+  degrees = bare_watts / transfer
+  for layer in reverse layers {
+    if layer.material is :slush {
+      seconds = min(seconds_left, 200.0 * F64(layer.thickness) * resistance / degrees)
+      drawn += seconds * degrees / resistance
+      seconds_left -= seconds
+    }
+
+    resistance += F64(layer.thickness) / 1e6 / properties_of(layer.material).conductivity
+  }
+
+  drawn + seconds_left * degrees / resistance
+}
+
+// Returns the joules that it should take to melt the layers after the hour, unless the water melts
+// through the lowest ice.
+fn budget_after(hour: Hour, before: [Layer], pump_warmth: F64) -> F64 {
+  snow = if hour.air_celsius <= 1.0 {
+    (hour.precipitation_millimetres * 1e3 / 0.3).round()
+  } else {
+    0.0
+  }
+
+  var layers = copy before
+  if snow > 0.0 and not layers.is_empty() {
+    layers.push(Layer { material: :snow, thickness: snow.to_int() else panic("it's in range") })
+  }
+
+  absorbed = layers.last().map(top => properties_of(top.material).sun_absorbed) else 0.9
+  transfer = 10.0 + 4.0 * hour.wind_metres_per_second
+  watts = transfer * hour.air_celsius + absorbed * hour.sun_watts_per_square_metre
+  from_above = if watts >= 0.0 { watts * 3600.0 } else { -joules_drawn(layers, -watts, transfer) }
+  pump_watts = if hour.is_pump_on { pump_warmth * hour.bottom_water_celsius } else { 0.0 }
+  max(0.0, joules_to_melt(before) + 100.0 * snow - from_above - (2.0 + pump_watts) * 3600.0)
+}
+
+// Has 100 micrometres of slush under a thick crust, and then 30 more under the snow. An hour's
+// frost can freeze through both.
+fn two_films_of_slush() -> Column {
+  var column = covered(300_000, 123_000)
+  column.flood()
+  _ = column.freeze_top_slush(29_900 * 200)
+  column.add_snow(40)
+  column.flood()
+  column
+}
+
+fn bare_crust(thickness: Micrometres) -> Column {
+  var column = bare_slush()
+  _ = column.freeze_top_slush(thickness * 200)
+  column
+}
+
+// Tries an hour on every kind of surface. No hour melts through these columns' black ice.
+fn compare_with_budget(hour: Hour, pump_warmth: F64) {
+  dry = [Column.open_water(), covered(300_000, 0), covered(300_000, 900), bare_snow_ice()]
+  wet = [bare_slush(), bare_crust(1), bare_crust(29_900), two_films_of_slush()]
+  for before in dry[..] + wet[..] {
+    after = after_hours(1, hour, before, pump_warmth)
+
+    // Up to a micrometre of ice is lost to rounding at the top, and another at the bottom.
+    error = joules_to_melt(after.layers()) - budget_after(hour, before.layers(), pump_warmth)
+    expect error.abs() <= 2.0 * 306.0
+  }
+}
+
+type PumpWarmth = Int where 0 <= it <= 200
+
+test "any hour agrees with a plain heat budget" (hour: AnyHour, pump_warmth: PumpWarmth) {
+  compare_with_budget(hour.hour(), F64(pump_warmth))
+}
+
+// Generated hours seldom have a dry frost.
+test "ordinary winter hours agree with a plain heat budget" {
+  hour = Hour {
+    air_celsius: each(-30.0, -4.5, -0.5, 0.0, 1.0, 6.0),
+    wind_metres_per_second: each(0.0, 7.5),
+    sun_watts_per_square_metre: each(0.0, 250.0),
+    precipitation_millimetres: each(0.0, 0.5),
+    bottom_water_celsius: 3.5,
+    is_pump_on: each(false, true),
+  }
+
+  compare_with_budget(hour, 40.0)
 }

@@ -64,6 +64,15 @@ pub spec fn Column.exact_slush(self) -> Int { slush_in(@floods) }
 spec fn crust_in(floods: [Flood]) -> Int { floods.sum(flood => flood.crust) }
 spec fn slush_in(floods: [Flood]) -> Int { floods.sum(flood => flood.slush) }
 
+// The joules that it would take to melt a column's solid ice, and to melt all of it.
+pub spec fn Column.heat_to_melt_ice(self) -> Int {
+  306 * @black_ice + 300 * (@exact_ice() - @black_ice)
+}
+
+spec fn Column.heat_to_melt_all(self) -> Int {
+  @heat_to_melt_ice() + 100 * (@exact_slush() + @snow)
+}
+
 // Rule 1, for layers that are listed from the bottom up.
 pub spec fn is_in_order(layers: [Layer]) -> Bool {
   every at, layer in layers {
@@ -144,6 +153,10 @@ pub fn Column.freeze_top_slush(edit self, cold: Joules) -> Joules {
   claim @exact_slush() <= old @exact_slush() and result <= cold
   claim @exact_ice() + @exact_slush() == old (@exact_ice() + @exact_slush())
 
+  // Slush never becomes black ice, and no more of it freezes than the cold pays for.
+  claim @black_ice == old @black_ice
+  claim @heat_to_melt_all() - old @heat_to_melt_all() <= cold - result
+
   flood = @floods.pop() else return cold
   var slush: Micrometres = flood.slush, left: Joules = cold
   crust = flood.crust + use_up(edit slush, edit left, heat_to_freeze_slush)
@@ -162,16 +175,27 @@ pub fn Column.freeze_top_slush(edit self, cold: Joules) -> Joules {
 
 // Freezes lake water onto the underside.
 pub fn Column.grow_black_ice(edit self, cold: Joules) {
+  // The cold pays for all the new ice, and less than a micrometre's worth is lost.
+  claim cold - 306 < 306 * (@black_ice - old @black_ice) <= cold
+  claim @exact_ice() - @black_ice == old (@exact_ice() - @black_ice)
+
   @black_ice += cold / Material.black_ice.heat_to_melt
 }
 
 // Melts the layers from the top down. The meltwater drains into the lake, so it makes no slush.
 pub fn Column.melt_from_above(edit self, heat: Joules) {
   claim @exact_slush() <= old @exact_slush()
+  claim @exact_ice() <= old @exact_ice() and @black_ice <= old @black_ice
+
+  // It melts no more than the heat pays for, and while there's ice, not a micrometre less.
+  claim old @heat_to_melt_all() - @heat_to_melt_all() <= heat
+  claim @is_open() or old @heat_to_melt_all() - @heat_to_melt_all() > heat - 306
 
   var left: Joules = heat
   melt(edit @snow, :snow, edit left)
   while left > 0 and @floods.pop() is some(top) {
+    invariant is_accounted_for(heat, old @heat_to_melt_all() - @heat_to_melt_all(), left)
+
     var flood = top
     melt(edit flood.crust, :snow_ice, edit left)
     melt(edit flood.slush, :slush, edit left)
@@ -185,16 +209,28 @@ pub fn Column.melt_from_above(edit self, heat: Joules) {
 // Melts the ice from the bottom up. Slush or snow that loses the ice under it falls into the lake.
 pub fn Column.melt_from_below(edit self, heat: Joules) {
   claim @exact_slush() <= old @exact_slush()
+  claim @exact_ice() <= old @exact_ice() and @black_ice <= old @black_ice
+
+  // Rule 5. It melts no more than the heat pays for, and while there's ice, not a micrometre less.
+  claim old @heat_to_melt_ice() - @heat_to_melt_ice() <= heat
+  claim @is_open() or old @heat_to_melt_ice() - @heat_to_melt_ice() > heat - 306
 
   var left: Joules = heat
   melt(edit @black_ice, :black_ice, edit left)
   melt(edit @snow_ice, :snow_ice, edit left)
   while @black_ice == 0 and @snow_ice == 0 and not @floods.is_empty() {
+    invariant is_accounted_for(heat, old @heat_to_melt_ice() - @heat_to_melt_ice(), left)
+
     @snow_ice = @floods.remove(0).crust
     melt(edit @snow_ice, :snow_ice, edit left)
   }
 
   if @black_ice == 0 and @snow_ice == 0 { @snow = 0 }
+}
+
+// Heat is only lost to rounding at the layer where it runs out.
+spec fn is_accounted_for(heat: Int, spent: Int, left: Int) -> Bool {
+  if left > 0 { spent + left == heat } else { heat - 306 < spent <= heat }
 }
 
 fn melt(edit thickness: Micrometres, material: Material, edit heat: Joules) {

@@ -96,15 +96,28 @@ export fn Lake.chop(edit self) -> Chopping {
 // in micrometres. Open water has none.
 pub data Profile { layers: List<Layer>, total: Int, hazard: Hazard }
 
+// Says whether this is a true picture of a column, in a lake that has this undisturbed ice.
+spec fn Profile.shows(self, ice: Column, undisturbed: Column) -> Bool {
+  // Rules 1 and 2. The layers are in order, and add up to the total.
+  column.is_in_order(@layers)
+    and @layers.sum(layer => layer.thickness) == @total
+    and ice.is_made_of(@layers)
+    and (@hazard is :open_water) == (@total == 0)
+    and (@hazard is :thinned_ice) == hazard.is_thinned(ice, undisturbed)
+}
+
 pub type Spot = off_map | land | dock | lake(Profile)
 
 // Returns what's in the square that a point is in.
 export fn Lake.spot_at(self, point: Point) -> Spot {
-  claim if result is :lake(profile) {
-    // Rules 1 and 2. The layers are in order, and add up to the total.
-    column.is_in_order(profile.layers)
-      and profile.layers.sum(layer => layer.thickness) == profile.total
-      and (profile.hazard is :open_water) == (profile.total == 0)
+  // Water is never shown as land or dock, and it's shown with its own column.
+  claim (result is :off_map) == not point.is_on_map()
+  claim match result {
+    :off_map => true
+    :land => @site.ground_at(point.square()) is :land
+    :dock => @site.ground_at(point.square()) is :dock
+    :lake(profile) => @site.ground_at(point.square()) is :water
+      and profile.shows(@patches.get(point.square())?.column else @undisturbed, @undisturbed)
   }
 
   if not point.is_on_map() { return :off_map }
@@ -119,8 +132,7 @@ export fn Lake.spot_at(self, point: Point) -> Spot {
 
 // Returns the column that the lake has wherever the pump and the volunteers don't reach.
 export fn Lake.undisturbed_profile(self) -> Profile {
-  claim column.is_in_order(result.layers)
-  claim result.layers.sum(layer => layer.thickness) == result.total
+  claim result.shows(@undisturbed, @undisturbed)
 
   @profile_of(@undisturbed)
 }

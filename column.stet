@@ -89,10 +89,22 @@ spec fn may_lie_on(upper: Material, lower: Material) -> Bool {
   upper != lower and upper is not :black_ice and lower is not :snow
 }
 
+spec fn thickness_of(material: Material, layers: [Layer]) -> Int {
+  layers.sum(layer => if layer.material == material { layer.thickness } else { 0 })
+}
+
+// Says whether the layers have as much of each material as the column does.
+pub spec fn Column.is_made_of(self, layers: [Layer]) -> Bool {
+  thickness_of(:black_ice, layers) == @black_ice
+    and thickness_of(:snow_ice, layers) == @exact_ice() - @black_ice
+    and thickness_of(:slush, layers) == @exact_slush()
+    and thickness_of(:snow, layers) == @snow
+}
+
 // Lists the layers from the bottom up.
 pub fn Column.layers(self) -> List<Layer> {
-  claim is_in_order(result)
-  claim result.sum(layer => layer.thickness) == @total()
+  claim is_in_order(result) and @is_made_of(result)
+  claim result.sum(layer => layer.thickness) == @exact_ice() + @exact_slush() + @snow
 
   var layers = List<Layer>()
   add_layer(edit layers, :black_ice, @black_ice)
@@ -101,6 +113,10 @@ pub fn Column.layers(self) -> List<Layer> {
     invariant is_in_order(layers)
     invariant layers.sum(layer => layer.thickness)
       == @black_ice + @snow_ice + crust_in(@floods[..at]) + slush_in(@floods[..at])
+    invariant thickness_of(:black_ice, layers) == @black_ice
+    invariant thickness_of(:snow_ice, layers) == @snow_ice + crust_in(@floods[..at])
+    invariant thickness_of(:slush, layers) == slush_in(@floods[..at])
+    invariant thickness_of(:snow, layers) == 0
     invariant layers.is_empty() == @is_open()
     invariant if layers.last() is some(top) {
       top.material is not :snow and (at == @floods.size or top.material is not :slush)

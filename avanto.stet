@@ -22,6 +22,9 @@ pub type Lake {
 
 // Starts a lake, with the site's first cover all over it.
 export fn Lake.new(site: Site) -> Lake fails SiteProblem {
+  // Rule 7. Just the impossible sites are refused.
+  claim succeeds == site.is_possible()
+
   if site.problem() is some(problem) { fail problem }
   column = site.first_cover.column() else panic("the site has been checked")
 
@@ -43,8 +46,15 @@ pub data BadHour { hour: Int, reading: Reading }
 // Takes the lake through some hours, in order. If any of them is bad, none of them passes.
 export fn Lake.pass_hours(edit self, hours: [Hour]) fails BadHour {
   // Rule 7. An impossible entry is refused, and leaves the lake as it was.
-  claim fails == hours.any(hour => hour.bad_reading() is not none)
+  claim succeeds == every hour in hours { hour.is_possible() }
   claim if fails { identical(self, old self) }
+
+  // The refusal names the first bad hour, and a reading that's wrong in it.
+  claim if fails BadHour { hour: at, reading } {
+    0 <= at < hours.size
+      and not hours[at].is_in_range(reading)
+      and every hour in hours[..at] { hour.is_possible() }
+  }
 
   for at, hour in hours {
     if hour.bad_reading() is some(reading) { fail BadHour { hour: at, reading } }

@@ -58,6 +58,13 @@ pub fn encloses(polygon: [Point], point: Point) -> Bool {
 pub fn bounds(polygon: [Point]) -> (Point, Point) {
   require not polygon.is_empty()
 
+  claim if every point in polygon { point.is_on_map() } {
+    result.0.is_on_map() and result.1.is_on_map() and every point in polygon {
+      result.0.east <= point.east <= result.1.east
+        and result.0.north <= point.north <= result.1.north
+    }
+  }
+
   var low = polygon[0], high = polygon[0]
   for point in polygon {
     low = Point { east: min(low.east, point.east), north: min(low.north, point.north) }

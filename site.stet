@@ -63,7 +63,42 @@ pub fn Site.hole_squares(self) -> List<Square> {
   grid.squares_inside(@hole).filter(square => @ground_at(square) is :water)
 }
 
+// All that SiteProblem's messages ask of a site.
+pub spec fn Site.is_possible(self) -> Bool {
+  is_drawn_on_map(@shoreline)
+    and is_drawn_on_map(@dock)
+    and is_drawn_on_map(@hole)
+    and @has_small_enough_hole()
+    and not @hole_squares().is_empty()
+    and is_within_map(@pump.position)
+    and @is_in_lake(@pump.position.square())
+    and 1.0 <= @pump.litres_per_second <= 500.0
+    and 0.0 <= (@pump.heading_degrees else 0.0) <= 360.0
+    and @first_cover.is_possible()
+}
+
+spec fn is_within_map(point: Point) -> Bool { point.east.abs() <= 1e7 and point.north.abs() <= 1e7 }
+
+spec fn is_drawn_on_map(corners: [Point]) -> Bool {
+  corners.size >= 3 and every corner in corners { is_within_map(corner) }
+}
+
+spec fn Site.has_small_enough_hole(self) -> Bool {
+  if @hole.is_empty() { return true }
+  (low, high) = grid.bounds(@hole)
+  high.east - low.east <= 100.0 and high.north - low.north <= 100.0
+}
+
+spec fn Cover.is_possible(self) -> Bool {
+  0 <= @black_ice <= 5_000_000
+    and 0 <= @snow_ice <= 5_000_000
+    and 0 <= @snow <= 5_000_000
+    and (@snow == 0 or @black_ice + @snow_ice > 0)
+}
+
 pub fn Site.problem(self) -> SiteProblem? {
+  claim (result is none) == @is_possible()
+
   if not is_polygon(@shoreline) { return :bad_shoreline }
   if not is_polygon(@dock) { return :bad_dock }
   if not is_polygon(@hole) { return :bad_hole }

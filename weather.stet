@@ -21,8 +21,25 @@ pub data Hour {
 // One of an hour's numbers.
 pub type Reading = air | wind | sun | precipitation | bottom_water
 
+// The ranges that Hour's fields promise.
+pub spec fn Hour.is_in_range(self, reading: Reading) -> Bool {
+  match reading {
+    :air => -60.0 <= @air_celsius <= 50.0
+    :wind => 0.0 <= @wind_metres_per_second <= 60.0
+    :sun => 0.0 <= @sun_watts_per_square_metre <= 1400.0
+    :precipitation => 0.0 <= @precipitation_millimetres <= 200.0
+    :bottom_water => 0.0 <= @bottom_water_celsius <= 30.0
+  }
+}
+
+pub spec fn Hour.is_possible(self) -> Bool {
+  every reading: Reading { @is_in_range(reading) }
+}
+
 // Returns the first of the hour's numbers that's outside its range, or isn't a number.
 pub fn Hour.bad_reading(self) -> Reading? {
+  claim if result is some(reading) { not @is_in_range(reading) } else { @is_possible() }
+
   if not -60.0 <= @air_celsius <= 50.0 { return :air }
   if not 0.0 <= @wind_metres_per_second <= 60.0 { return :wind }
   if not 0.0 <= @sun_watts_per_square_metre <= 1400.0 { return :sun }

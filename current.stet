@@ -20,10 +20,30 @@ const aim_strength = 0.5
 
 const millijoules_per_litre_degree = 4_200_000.0
 
+// Says whether there's a way to a square from the pump's, by squares of the lake that share sides.
+pub spec fn is_joined_to_pump(site: Site, square: Square) -> Bool {
+  any way: List<Square> { is_waterway(site, way) and way.has(square) }
+}
+
+spec fn share_a_side(a: Square, b: Square) -> Bool { (a.x - b.x).abs() + (a.y - b.y).abs() == 1 }
+
+// Says whether water could spread over these squares in turn, from the pump, without crossing land.
+spec fn is_waterway(site: Site, squares: [Square]) -> Bool {
+  every at, square in squares { can_enter(site, squares[..at], square) }
+}
+
+spec fn can_enter(site: Site, wet: [Square], square: Square) -> Bool {
+  square == site.pump.position.square()
+    or (site.is_in_lake(square) and any before in wet { share_a_side(before, square) })
+}
+
 // Returns the squares that the current covers, including those under the dock. With each is the
 // heat that it gets, in watts per square metre for each degree of the bottom water. The site can't
 // have a problem.
 pub fn warmth_by_square(site: Site) -> Map<Square, F64> {
+  // Rule 5. The water never crosses land.
+  claim every square, _ in result { is_joined_to_pump(site, square) }
+
   litres_per_second = site.pump.litres_per_second
   covered_area = litres_per_second / 1000.0 / sinking_speed
   count = whole_part((covered_area / grid.square_area).round())
@@ -82,6 +102,9 @@ type Route { to: Square, distance: F64, is_direct: Bool }
 // This is the fast marching method. It only steps between squares that share a side, so it can't
 // cross land, and yet its fronts are round.
 fn first_reached(site: Site, count: Size) -> List<Square> {
+  claim result.size <= count
+  claim every square in result { is_joined_to_pump(site, square) }
+
   start = site.pump.position.square()
   aim = site.pump.heading_degrees.map(heading => heading.to_radians())
 
@@ -89,6 +112,10 @@ fn first_reached(site: Site, count: Size) -> List<Square> {
   var is_in_lake = Map<Square, Bool>()
   front.push(Route { to: start, distance: 0.0, is_direct: true }, is_nearer)
   while front.pop(is_nearer) is some(route) and route.distance <= far_enough {
+    invariant is_waterway(site, settled.keys())
+    invariant every next in front.items() { can_enter(site, settled.keys(), next.to) }
+    invariant every square, answer in is_in_lake { answer == site.is_in_lake(square) }
+
     if settled.has(route.to) { continue }
     settled[route.to] = route
 
@@ -99,6 +126,9 @@ fn first_reached(site: Site, count: Size) -> List<Square> {
     }
 
     for square in route.to.neighbours() {
+      invariant every next in front.items() { can_enter(site, settled.keys(), next.to) }
+      invariant every known, answer in is_in_lake { answer == site.is_in_lake(known) }
+
       if settled.has(square) { continue }
       if is_in_lake.get_or_insert_by(square, () => site.is_in_lake(square)) {
         front.push(route_to(square, start, settled), is_nearer)
@@ -107,6 +137,7 @@ fn first_reached(site: Site, count: Size) -> List<Square> {
   }
 
   var squares = settled.keys()
+  prove every square in squares { is_joined_to_pump(site, square) }
   if aim is some(angle) {
     squares.sort_by(square => {
       ahead = F64(square.x - start.x) * angle.sin() + F64(square.y - start.y) * angle.cos()

@@ -19,21 +19,43 @@ pub type Lake {
   // All the other squares have the same history, so they share one column.
   undisturbed: Column,
 }
+  // No result puts ice or open water on land or under the dock.
+  claim every square, _ in @patches { @site.ground_at(square) is :water }
+  // Rule 5. The pump only warms what its water can get to.
+  claim every square, patch in @patches {
+    patch.pump_warmth == 0.0 or current.is_joined_to_pump(@site, square)
+  }
 
 // Starts a lake, with the site's first cover all over it.
 export fn Lake.new(site: Site) -> Lake fails SiteProblem {
   // Rule 7. Just the impossible sites are refused.
   claim succeeds == site.is_possible()
 
+  // Rule 6. The squares that will be chopped are just those of the site's hole.
+  claim if succeeds {
+    (every square in site.hole_squares() { result.patches.has(square) })
+      and every square, patch in result.patches {
+        patch.is_in_hole == site.hole_squares().has(square)
+      }
+  }
+
+  claim if succeeds { identical(result.site, site) }
+
   if site.problem() is some(problem) { fail problem }
   column = site.first_cover.column() else panic("the site has been checked")
 
   var patches = Map<Square, Patch>()
   for square, pump_warmth in current.warmth_by_square(site) {
+    invariant every _, patch in patches { not patch.is_in_hole }
+
     if site.ground_at(square) is :water { patches[square] = Patch { column, pump_warmth } }
   }
 
-  for square in site.hole_squares() {
+  hole = site.hole_squares()
+  for at, square in hole {
+    invariant every done in hole[..at] { patches.get(done) is some(patch) and patch.is_in_hole }
+    invariant every marked, patch in patches { not patch.is_in_hole or hole.has(marked) }
+
     patches.get_or_insert(square, Patch { column }).is_in_hole = true
   }
 
@@ -54,6 +76,14 @@ export fn Lake.pass_hours(edit self, hours: [Hour]) fails BadHour {
     0 <= at < hours.size
       and not hours[at].is_in_range(reading)
       and every hour in hours[..at] { hour.is_possible() }
+  }
+
+  // Weather never moves the hole or the current.
+  claim identical(@site, old @site) and @patches.size == (old @patches).size
+  claim every square, before in old @patches {
+    @patches.get(square) is some(after)
+      and after.is_in_hole == before.is_in_hole
+      and identical(after.pump_warmth, before.pump_warmth)
   }
 
   for at, hour in hours {
@@ -159,10 +189,25 @@ pub type Opening = closed | open(Shape) | unbounded
 
 // Returns the shape of the open water.
 export fn Lake.opening(self) -> Opening {
+  spec open_count = @patches.values().count(patch => patch.column.is_open())
+
+  // Open water is never reported as closed.
+  claim match result {
+    :unbounded => @undisturbed.is_open()
+    :closed => not @undisturbed.is_open() and open_count == 0
+    :open(shape) => not @undisturbed.is_open()
+      and open_count > 0
+      and shape.square_metres == F64(open_count) * 0.0625
+  }
+
   if @undisturbed.is_open() { return :unbounded }
 
   var open = Set<Square>()
   for square, patch in @patches {
+    invariant every found in open { not _rest.has(found) }
+    invariant open.size + _rest.entry_list().count(entry => entry.value.column.is_open())
+      == open_count
+
     if patch.column.is_open() { open.add(square) }
   }
 

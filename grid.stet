@@ -76,6 +76,8 @@ pub fn bounds(polygon: [Point]) -> (Point, Point) {
 
 // Returns the squares whose centres are inside a polygon that isn't empty.
 pub fn squares_inside(polygon: [Point]) -> List<Square> {
+  claim every square in result { encloses(polygon, square.centre()) }
+
   (low, high) = bounds(polygon)
   first = low.square()
   last = high.square()

@@ -60,6 +60,10 @@ pub fn Site.ground_at(self, square: Square) -> Ground {
 pub fn Site.is_in_lake(self, square: Square) -> Bool { grid.encloses(@shoreline, square.centre()) }
 
 pub fn Site.hole_squares(self) -> List<Square> {
+  claim every square in result {
+    grid.encloses(@hole, square.centre()) and @ground_at(square) is :water
+  }
+
   grid.squares_inside(@hole).filter(square => @ground_at(square) is :water)
 }
 

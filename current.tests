@@ -36,6 +36,25 @@ test "the heat fades with distance" {
   expect 48.0 < warmth[Square { x: 8, y: 0 }] < 53.0
 }
 
+// This follows the sheet's temperature, where the code follows its heat in whole milliwatts.
+test "every square gets the heat that Ashton's formula gives" {
+  (litres_per_second, count) = each((1.002, 321), (10.0, 3200))
+  heats = warmth_by_square(open_lake(litres_per_second, none)).values()
+  expect heats.size == count
+
+  var degrees = 1.0
+  for passed, heat in heats {
+    cubic_metres = litres_per_second / 1000.0 * F64(count - passed) / F64(count)
+    radius = (F64(passed + 1) / 16.0 / pi).sqrt()
+    speed = cubic_metres / (2.0 * pi * radius * 0.1)
+    expected = degrees * 1622.0 * speed.pow(0.8) / F64(0.1).pow(0.2)
+
+    // A milliwatt on a square is 0.016 W/m2, and the covered area is rounded to whole squares.
+    expect (heat - expected).abs() <= 0.016 + expected / 500.0
+    degrees -= expected / 16.0 / (cubic_metres * 4.2e6)
+  }
+}
+
 test "an aimed pump reaches three times as far ahead as behind" {
   (heading, east, north) = each((0.0, 0, 1), (90.0, 1, 0), (225.0, -1, -1))
   warmth = warmth_by_square(open_lake(10.0, heading))
@@ -56,6 +75,66 @@ test "the water goes around a spit, and not across it" {
 
   around = warmth_by_square(lake_with_spit(2.0))
   expect 0.0 < around[behind] < around[at(-2.0, 0.0).square()] / 2.0
+}
+
+fn metres_between(a: Point, b: Point) -> F64 {
+  ((a.east - b.east).powi(2) + (a.north - b.north).powi(2)).sqrt()
+}
+
+// The way to a square behind the spit bends at the two squares beside its tip.
+test "behind a spit, the water gets as far as a taut string would" {
+  (pump, near_bend, far_bend) = (at(0.125, 0.125), at(0.875, 2.125), at(1.625, 2.125))
+  warmth = warmth_by_square(lake_with_spit(2.0))
+  string = F64(reach(warmth, -1, 0)) / 4.0 - metres_between(pump, near_bend) - 0.75
+  expect string > 5.0
+
+  for square in grid.squares_inside(rectangle(1.5, -12.0, 15.0, 2.0)) {
+    beyond = metres_between(far_bend, square.centre()) - string
+    if beyond.abs() > 0.25 { expect warmth.has(square) == (beyond < 0.0) }
+  }
+}
+
+// A straight front that's 10 squares from (0, 0) is nearer to two of that square's neighbours.
+test "marching carries a straight front exactly, at any angle" {
+  angle = F64(each(0..24) * 15).to_radians()
+  var settled = Map<Square, Route>()
+  for to in (Square { x: 0, y: 0 }).neighbours() {
+    distance = 10.0 + F64(to.x) * angle.sin() + F64(to.y) * angle.cos()
+    if distance < 9.99 { settled[to] = Route { to, distance, is_direct: false } }
+  }
+
+  expect (marched_distance(Square { x: 0, y: 0 }, settled) - 10.0).abs() < 1e-9
+}
+
+test "the current is the same wherever the map's origin is" {
+  heading_degrees: F64? = each(none, 60.0)
+  spit = lake_with_spit(2.0)
+  here = Site { ..spit, pump: Pump { ..spit.pump, heading_degrees } }
+  there = Site {
+    ..here,
+    shoreline: here.shoreline.map(
+      corner => at(corner.east - 430_000.0, corner.north + 6_900_000.0)
+    ),
+    pump: Pump { ..here.pump, position: at(-429_999.875, 6_900_000.125) },
+  }
+
+  moved = warmth_by_square(here).map((square, heat) => (square.moved(-1_720_000, 27_600_000), heat))
+  expect warmth_by_square(there) == Map.of_pairs(moved)
+}
+
+// The pump is in a ditch that's one square wide, aimed away from a bay 25 metres behind it.
+test "an aimed pump's search doesn't stop before the water does" {
+  bay: List<Point> = [
+    at(-25.0, 0.25),
+    at(-25.0, 9.0),
+    at(-40.0, 9.0),
+    at(-40.0, -9.0),
+    at(-25.0, -9.0),
+  ]
+  ditch = [at(-25.0, 0.0), at(200.0, 0.0), at(200.0, 0.25)]
+  warmth = warmth_by_square(Site { ..open_lake(2.0, 90.0), shoreline: bay + ditch })
+  expect reach(warmth, -1, 0) > 100
+  expect 0 <= reach(warmth, 1, 0) - 3 * reach(warmth, -1, 0) <= 3
 }
 
 test "a narrow inlet carries the water further" {

@@ -187,6 +187,20 @@ test "the reported work is what chopping takes off the lake" (hours: Hours) {
   expect lake.chopping_work().minutes == 0
 }
 
+// Black ice takes 306 J/m2 for each micrometre, and a litre of water gives 4200 J for each degree.
+test "the pump melts no more ice than the water that it lifts could" {
+  bottom_water_celsius = each(0.0, 0.5, 4.0, 30.0)
+  lake = lake_after(2, Hour { ..pumping_at(0.0), bottom_water_celsius })
+  undisturbed = lake.undisturbed_profile().total
+  melted = squares_nearby().sum(square => {
+    :lake(profile) = lake.spot_at(square.centre()) else return 0
+    undisturbed - profile.total
+  })
+
+  expect F64(melted) * 306.0 / 16.0 <= 4.0 * 7200.0 * 4200.0 * bottom_water_celsius
+  expect (melted > 0) == (bottom_water_celsius > 0.0)
+}
+
 // A pond of 4 by 3 metres, and a second one beyond a strip of land. The hole overlaps both, and
 // also the land and the dock. The pump is under the dock, and its current fills the first pond.
 fn two_ponds(first_cover: site.Cover) -> Site {

@@ -29,6 +29,17 @@ test "layers are listed from the bottom up, without the empty ones" {
   expect (column.ice(), column.slush(), column.total()) == (70, 80, 210)
 }
 
+test "a single micrometre is a layer, and can be the surface" {
+  floods: List<Flood> = [Flood { slush: 1, crust: 1 }]
+  var column = Column { black_ice: 1, snow_ice: 1, floods, snow: 1 }
+  for material in [Material.snow, :snow_ice, :slush, :snow_ice, :black_ice] {
+    expect column.surface() == material
+    column.melt_from_above(model_heat(material))
+  }
+
+  expect column.surface() is none
+}
+
 test "cold freezes the top slush first" {
   var column = twice_flooded()
   expect column.freeze_top_slush(20 * 200 + 199) == 0
@@ -215,6 +226,7 @@ fn compare_with_model(steps: [Step]) -> Column {
     column.flood()
     model.flood()
     expect column.layers() == model.layers
+    expect column.surface() == model.layers.last()?.material
   }
 
   column

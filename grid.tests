@@ -25,3 +25,28 @@ test "a polygon's squares are those whose centres it encloses" {
   expect squares_inside(rectangle(-2.0, 8.0, 2.0, 11.0)).size == 16 * 12
   expect squares_inside(rectangle(-0.2, 0.1, 0.1, 0.2)) == [Square { x: -1, y: 0 }]
 }
+
+test "the map stretches 10,000 km each way, and no further" {
+  (east, north) = each((1.0, 0.0), (0.0, 1.0), (-1.0, 0.0), (0.0, -1.0))
+  expect at(east * 1e7, north * 1e7).is_on_map()
+  expect not at(east * 10_000_000.01, north * 10_000_000.01).is_on_map()
+}
+
+type Corner = Int where -12 <= it <= 12
+
+// Corners are in eighths of a metre, so a square's centre is at odd numbers. A centre is inside a
+// triangle if it's on the same side of all three edges. One that's on an edge may go either way.
+test "a triangle's squares agree with exact arithmetic" (corners: [(Corner, Corner); 3]) {
+  inside = squares_inside(corners.map(((east, north)) => at(F64(east) / 8.0, F64(north) / 8.0)))
+  for x in -8..8 {
+    for y in -8..8 {
+      sides = [0, 1, 2].map(edge => {
+        (from, to) = (corners[edge], corners[(edge + 1) % 3])
+        ((to.0 - from.0) * (2 * y + 1 - from.1) - (to.1 - from.1) * (2 * x + 1 - from.0)).sign()
+      })
+
+      if sides.sum().abs() == 3 { expect inside.has(Square { x, y }) }
+      if sides.has(1) and sides.has(-1) { expect not inside.has(Square { x, y }) }
+    }
+  }
+}

@@ -56,3 +56,14 @@ test "the first cover has to be possible" {
   (black_ice, snow_ice, snow) = each((-1, 0, 0), (1, 5_000_001, 0), (1, 0, -1), (0, 0, 1))
   expect Site { ..club(), first_cover: Cover { black_ice, snow_ice, snow } }.problem() == :bad_cover
 }
+
+test "three corners are enough, and a hole's size doesn't depend on where it is" {
+  hole: List<Point> = [at(400.0, 700.0), at(404.0, 700.0), at(400.0, 703.0)]
+  expect Site { ..club(), hole }.problem() is none
+}
+
+test "a problem's message names the part of the site that's wrong" {
+  problem = each(SiteProblem.all)
+  (subject, _) = problem.name.trim_prefix("bad_").cut('_')
+  expect problem.message().contains(if problem is :bad_cover { "first layers" } else { subject })
+}

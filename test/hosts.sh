@@ -5,7 +5,7 @@ set -eu
 stet build --lib c avanto.stet -o dist/c
 
 compile() {
-  cc -O2 -Wall -Wextra -Werror -iquote dist/c "hosts/c/$1.c" dist/c/libavanto.a -lm -o "dist/$1"
+  cc -O2 -Wall -Wextra -Werror -iquote dist/c "hosts/c/$1.c" dist/c/libavanto.a -lm -pthread -o "dist/$1"
 }
 
 compile tests

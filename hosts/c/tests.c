@@ -3,6 +3,7 @@
 #include "avanto.h"
 #include "check.h"
 #include <math.h>
+#include <pthread.h>
 #include <string.h>
 
 static avanto_Point shoreline[] = {{-500, 0}, {500, 0}, {500, 800}, {-500, 800}};
@@ -141,6 +142,40 @@ static void chopping_opens_the_hole(void) {
   avanto_drop_Lake(&lake);
 }
 
+// Mixes a lake's results into one number.
+static uint64_t digest(const avanto_Lake *lake) {
+  uint64_t mixed = avanto_Lake_chopping_work(lake).kilograms;
+
+  avanto_ThinnedSquareList thinned = avanto_Lake_thinned_ice(lake);
+  for (size_t i = 0; i < thinned.size; i++) mixed = mixed * 31 + thinned.data[i].ice;
+  avanto_drop_ThinnedSquareList(&thinned);
+
+  avanto_Opening opening = avanto_Lake_opening(lake);
+  CHECK(opening.kind == avanto_Opening_open);
+  mixed = mixed * 31 + (uint64_t)(opening.open.square_metres * 16);
+  avanto_drop_Opening(&opening);
+  return mixed;
+}
+
+static void *compare_with_own_lake(void *shared) {
+  avanto_Lake own = new_lake(club_site());
+  pass(&own, 72, pumping);
+  uint64_t expected = digest(&own);
+  for (int i = 0; i < 100; i++) CHECK(digest(shared) == expected);
+  avanto_drop_Lake(&own);
+  return NULL;
+}
+
+static void threads_read_one_lake_and_change_their_own(void) {
+  avanto_Lake shared = new_lake(club_site());
+  pass(&shared, 72, pumping);
+
+  pthread_t threads[4];
+  for (int i = 0; i < 4; i++) CHECK(pthread_create(&threads[i], NULL, compare_with_own_lake, &shared) == 0);
+  for (int i = 0; i < 4; i++) CHECK(pthread_join(threads[i], NULL) == 0);
+  avanto_drop_Lake(&shared);
+}
+
 int main(void) {
   bad_site_is_refused();
   bad_weather_changes_nothing();
@@ -149,4 +184,5 @@ int main(void) {
   pump_thins_the_ice_near_it();
   pump_opens_a_round_hole();
   chopping_opens_the_hole();
+  threads_read_one_lake_and_change_their_own();
 }

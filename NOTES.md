@@ -28,4 +28,4 @@ SPEC.md is a short brief, so these were decided without the club.
 - The lake bed gives all the ice 2 W/m². So fully loaded ice keeps sinking a little, and may show a film of slush a few micrometres thick.
 - Each litre per second of the pump covers 20 m² before it sinks again. An aimed pump reaches three times as far ahead as behind.
 - The current starts and stops with the hour. Open water stores no heat, and the pump doesn't use up the warm bottom water.
-- Chopping takes one volunteer a minute for each square metre, and a minute for each 20 kg. What's lifted out is carried off the ice.
+- Chopping takes one volunteer a minute for each square metre, and a minute for each 20 kg. Each of the two is rounded up to a whole minute. What's lifted out is carried off the ice.

@@ -142,6 +142,14 @@ test "a narrow inlet carries the water further" {
   expect reach(warmth_by_square(inlet), 1, 0) == 99 * 4 - 1
 }
 
+// The inlet is half a metre wide, and just holds the 400 square metres that the water covers.
+test "an aimed pump in a long inlet doesn't search the lake beyond it" {
+  inlet: List<Point> = [at(0.5, 800.0), at(0.5, 0.0), at(0.0, 0.0), at(0.0, 800.0)]
+  lake = [at(-5000.0, 800.0), at(-5000.0, 5000.0), at(5000.0, 5000.0), at(5000.0, 800.0)]
+  warmth = warmth_by_square(Site { ..open_lake(20.0, 0.0), shoreline: inlet + lake })
+  expect warmth.size == 400 * 16 and reach(warmth, 0, 1) == 800 * 4 - 1
+}
+
 test "the current covers all of a small pond" {
   pond = Site { ..open_lake(10.0, none), shoreline: rectangle(-1.0, -1.0, 1.0, 1.0) }
   expect warmth_by_square(pond).size == 64

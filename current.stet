@@ -105,6 +105,9 @@ fn first_reached(site: Site, count: Size) -> List<Square> {
   claim result.size <= count
   claim every square in result { is_joined_to_pump(site, square) }
 
+  // The search looks at no more of the lake than the water covers, and the squares around that.
+  claim Site.is_in_lake.calls.size <= 8 * count
+
   start = site.pump.position.square()
   aim = site.pump.heading_degrees.map(heading => heading.to_radians())
 

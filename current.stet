@@ -93,9 +93,9 @@ fn whole_part(amount: F64) -> Size {
   Size(amount.to_int() else panic("the pump's flow is in range"))
 }
 
-// How the water gets to a square. The distance is counted in squares. A route is direct if there's
-// no land in the rectangle between the pump and the square.
-type Route { to: Square, distance: F64, is_direct: Bool }
+// How the water gets to a square. The distance is counted in squares, and `arrival` is that less
+// the help that the pump's aim gives. A route is direct if there's no land along its straight line.
+type Route { to: Square, distance: F64, arrival: F64, is_direct: Bool }
 
 // Returns the `count` squares that the water reaches first, in order, or fewer in a small pond.
 //
@@ -111,71 +111,72 @@ fn first_reached(site: Site, count: Size) -> List<Square> {
   start = site.pump.position.square()
   aim = site.pump.heading_degrees.map(heading => heading.to_radians())
 
-  var settled = Map<Square, Route>(), front = Heap<Route>(), far_enough = F64.infinity()
-  var is_in_lake = Map<Square, Bool>()
-  front.push(Route { to: start, distance: 0.0, is_direct: true }, is_nearer)
-  while front.pop(is_nearer) is some(route) and route.distance <= far_enough {
+  var settled = Map<Square, Route>(), front = Heap<Route>(), is_in_lake = Map<Square, Bool>()
+  front.push(Route { to: start, distance: 0.0, arrival: 0.0, is_direct: true }, is_sooner)
+  while settled.size < count and front.pop(is_sooner) is some(route) {
     invariant is_waterway(site, settled.keys())
     invariant every next in front.items() { can_enter(site, settled.keys(), next.to) }
     invariant every square, answer in is_in_lake { answer == site.is_in_lake(square) }
+    invariant settled.size <= count and Site.is_in_lake.calls.size <= 8 * settled.size
 
     if settled.has(route.to) { continue }
     settled[route.to] = route
 
-    // An aimed pump may reach a far square ahead of it before a near one behind it.
-    if settled.size == count {
-      stretch = if aim is none { 1.0 } else { (1.0 + aim_strength) / (1.0 - aim_strength) }
-      far_enough = route.distance * stretch
-    }
-
-    for square in route.to.neighbours() {
+    for at, square in route.to.surroundings() {
       invariant every next in front.items() { can_enter(site, settled.keys(), next.to) }
       invariant every known, answer in is_in_lake { answer == site.is_in_lake(known) }
+      invariant Site.is_in_lake.calls.size <= 8 * (settled.size - 1) + at
 
-      if settled.has(square) { continue }
+      if settled.has(square) or not square.neighbours().any(next => settled.has(next)) { continue }
       if is_in_lake.get_or_insert_by(square, () => site.is_in_lake(square)) {
-        front.push(route_to(square, start, settled), is_nearer)
+        front.push(route_to(square, start, aim, settled), is_sooner)
       }
     }
   }
 
-  var squares = settled.keys()
-  prove every square in squares { is_joined_to_pump(site, square) }
-  if aim is some(angle) {
-    squares.sort_by(square => {
-      ahead = F64(square.x - start.x) * angle.sin() + F64(square.y - start.y) * angle.cos()
-      settled[square].distance - aim_strength * ahead
-    })
-  }
-
-  squares.truncate(count)
-  squares
+  settled.keys()
 }
 
-fn is_nearer(a: Route, b: Route) -> Bool { a.distance < b.distance }
+fn is_sooner(a: Route, b: Route) -> Bool { a.arrival < b.arrival }
 
-// Marching makes diagonals a little too long, so a direct route is measured exactly.
-fn route_to(square: Square, start: Square, settled: Map<Square, Route>) -> Route {
+// Marching makes most routes a little too long, so a direct one is measured exactly.
+fn route_to(square: Square, start: Square, aim: F64?, settled: Map<Square, Route>) -> Route {
   east = square.x - start.x
   north = square.y - start.y
-  is_direct = (east == 0 or settled.get(square.moved(-east.sign(), 0))?.is_direct == true)
-    and (north == 0 or settled.get(square.moved(0, -north.sign()))?.is_direct == true)
 
+  // The straight line back to the pump passes between these two squares, or through the first.
+  slanting = square.moved(-east.sign(), -north.sign())
+  straight = if east.abs() == north.abs() {
+    slanting
+  } else if east.abs() > north.abs() {
+    square.moved(-east.sign(), 0)
+  } else {
+    square.moved(0, -north.sign())
+  }
+
+  is_direct = [slanting, straight].all(back => settled.get(back)?.is_direct == true)
   distance = if is_direct {
     F64(east * east + north * north).sqrt()
   } else {
     marched_distance(square, settled)
   }
 
-  Route { to: square, distance, is_direct }
+  ahead = aim.map(angle => F64(east) * angle.sin() + F64(north) * angle.cos()) else 0.0
+  Route { to: square, distance, arrival: distance - aim_strength * ahead, is_direct }
 }
 
-// Works out the distance to a square from those of its settled neighbours, of which it needs one.
+// Works out the distance to a square from those of the settled squares around it. It needs one
+// that shares a side, and tells the front's slant from a corner beside that. Both are within 45
+// degrees of the way that the water comes, so they're settled first, however the pump is aimed.
 fn marched_distance(square: Square, settled: Map<Square, Route>) -> F64 {
-  distances = square.neighbours().map(next => settled.get(next)?.distance else F64.infinity())
-  across = min(distances[0], distances[2])
-  along = min(distances[1], distances[3])
-  gap = (across - along).abs()
-  if gap >= 1.0 { return min(across, along) + 1.0 }
-  (across + along + (2.0 - gap * gap).sqrt()) / 2.0
+  distances = square.surroundings().map(next => settled.get(next)?.distance else F64.infinity())
+  var shortest = F64.infinity()
+  for side in 0..8 by 2 {
+    if not distances[side].is_finite() { continue }
+    corner = min(distances[side + 1], distances[(side + 7) % 8])
+    slant = (distances[side] - corner).clamp(0.0, F64(0.5).sqrt())
+    shortest = min(shortest, distances[side] + (1.0 - slant * slant).sqrt())
+  }
+
+  shortest
 }

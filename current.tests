@@ -94,13 +94,53 @@ test "behind a spit, the water gets as far as a taut string would" {
   }
 }
 
-// A straight front that's 10 squares from (0, 0) is nearer to two of that square's neighbours.
+// Returns how far the water has to go to a point, less half of how far that is ahead of the pump.
+// That's the same all around an ellipse that goes three times as far ahead as behind.
+fn aimed_metres(metres: F64, point: Point, heading_degrees: F64) -> F64 {
+  angle = heading_degrees.to_radians()
+  metres - ((point.east - 0.125) * angle.sin() + (point.north - 0.125) * angle.cos()) / 2.0
+}
+
+test "at any heading, the water fills an ellipse from the inside out" {
+  heading = F64(each(0..24) * 15 + 4)
+  squares = warmth_by_square(open_lake(2.0, heading)).keys()
+  aimed = grid.squares_inside(rectangle(-7.0, -7.0, 7.0, 7.0))
+    .map(square => square.centre())
+    .map(point => aimed_metres(metres_between(at(0.125, 0.125), point), point, heading))
+    .sorted_by(metres => metres)
+
+  expect squares.size == 40 * 16
+  for index, square in squares {
+    metres = metres_between(at(0.125, 0.125), square.centre())
+    expect (aimed_metres(metres, square.centre(), heading) - aimed[index]).abs() < 1e-9
+  }
+}
+
+test "an aimed pump's water also gets as far behind a spit as a taut string would" {
+  heading = each(45.0, 90.0, 135.0, 180.0)
+  (pump, near_bend, far_bend) = (at(0.125, 0.125), at(0.875, 2.125), at(1.625, 2.125))
+  spit = lake_with_spit(2.0)
+  warmth = warmth_by_square(Site { ..spit, pump: Pump { ..spit.pump, heading_degrees: heading } })
+  west = F64(reach(warmth, -1, 0)) / 4.0
+  string = aimed_metres(west + 0.125, at(-west, 0.125), heading)
+
+  for square in grid.squares_inside(rectangle(1.5, -20.0, 20.0, 2.0)) {
+    point = square.centre()
+    metres = metres_between(pump, near_bend) + 0.75 + metres_between(far_bend, point)
+    beyond = aimed_metres(metres, point, heading) - string
+    if beyond.abs() > 0.25 { expect warmth.has(square) == (beyond < 0.0) }
+  }
+}
+
+// A straight front that's 10 squares from (0, 0) is nearer to some of the squares around that.
 test "marching carries a straight front exactly, at any angle" {
   angle = F64(each(0..24) * 15).to_radians()
   var settled = Map<Square, Route>()
-  for to in (Square { x: 0, y: 0 }).neighbours() {
+  for to in (Square { x: 0, y: 0 }).surroundings() {
     distance = 10.0 + F64(to.x) * angle.sin() + F64(to.y) * angle.cos()
-    if distance < 9.99 { settled[to] = Route { to, distance, is_direct: false } }
+    if distance < 9.99 {
+      settled[to] = Route { to, distance, arrival: distance, is_direct: false }
+    }
   }
 
   expect (marched_distance(Square { x: 0, y: 0 }, settled) - 10.0).abs() < 1e-9

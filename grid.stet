@@ -38,6 +38,20 @@ pub fn Square.neighbours(self) -> [Square; 4] {
   [@moved(1, 0), @moved(0, 1), @moved(-1, 0), @moved(0, -1)]
 }
 
+// Returns the eight squares around it, counterclockwise from the east.
+pub fn Square.surroundings(self) -> [Square; 8] {
+  [
+    @moved(1, 0),
+    @moved(1, 1),
+    @moved(0, 1),
+    @moved(-1, 1),
+    @moved(-1, 0),
+    @moved(-1, -1),
+    @moved(0, -1),
+    @moved(1, -1),
+  ]
+}
+
 // Says whether a point is inside a polygon, by counting the edges that are due east of it.
 pub fn encloses(polygon: [Point], point: Point) -> Bool {
   var from = polygon.last() else return false

@@ -25,8 +25,8 @@ After the last morning's chopping. North is up, and a row is one metre.
 ....................!!!!!!!!!!!!!!!!!!!!!!!!!!!!!!!!....................
 ..................!!!!!!!!!!!!!!!!!!!!!!!!!!!!!!!!!!!!..................
 .................!!!!!!!!!!!!!!!!!!!!!!!!!!!!!!!!!!!!!!.................
-...............!!!!!!!!!!!!!!!!!!!!!!!!!!!!!!!!!!!!!!!!!................
-..............!!!!!!!!!!!!!!!!!!!!!!!!!!!!!!!!!!!!!!!!!!!...............
+...............!!!!!!!!!!!!!!!!!!!!!!!!!!!!!!!!!!!!!!!!!!...............
+..............!!!!!!!!!!!!!!!!!!!!!!!!!!!!!!!!!!!!!!!!!!!!..............
 ..............!!!!!!!!!!!!!!!!!!!!!!!!!!!!!!!!!!!!!!!!!!!!..............
 .............!!!!!!!!!!!!!!!!!!!!!!!!!!!!!!!!!!!!!!!!!!!!!!.............
 .............!!!!!!!!!!!!!!!!!!!!!!!!!!!!!!!!!!!!!!!!!!!!!!.............

@@ -49,6 +49,14 @@ test "bare ice grows as Stefan's law says" {
   expect expected - 0.00057 * F64(days) < metres < expected * 1.01
 }
 
+// By the same law, an hour of this gale makes 26.0 mm of ice, less 0.02 for the lake bed.
+test "open water doesn't outgrow older ice in a freezing gale" {
+  gale = Hour { ..hour_at(-30.0), wind_metres_per_second: 30.0 }
+  refrozen = after_hours(1, gale, Column.open_water()).total()
+  expect refrozen < after_hours(1, gale, covered(10_000, 0)).total()
+  expect 25_940 <= refrozen <= 25_964
+}
+
 // 10 degrees across 1/20 + 0.3/2.2 + 0.046/0.23 m2K/W is 25.9 W/m2, less the lake bed's 2.
 test "snow slows the ice's growth" {
   expect after_hours(1, hour_at(-10.0), covered(300_000, 46_000)).black_ice == 300_280

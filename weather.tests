@@ -162,6 +162,33 @@ test "no ice grows in a thaw, and none melts in a hard frost" (hours: List<AnyHo
   }
 }
 
+type BareIce = Int where 0 <= it <= 30_000
+type Frost = Int where 1 <= it <= 60
+
+fn AnyHour.dark_dry_frost(self, frost: Frost) -> Hour {
+  Hour {
+    ..@hour(),
+    air_celsius: -F64(frost),
+    sun_watts_per_square_metre: 0.0,
+    precipitation_millimetres: 0.0,
+  }
+}
+
+// Snow is left out, since it really can hold the older ice back.
+test "no dry frost lets chopped or pumped ice overtake the lake's" (
+  any_hour: AnyHour,
+  frost: Frost,
+  thinner: BareIce,
+  lead: BareIce,
+  pump_warmth: PumpWarmth,
+) {
+  hour = any_hour.dark_dry_frost(frost)
+  lake = after_hours(1, hour, covered(thinner + lead, 0))
+  for warmth in [0, pump_warmth] {
+    expect after_hours(1, hour, covered(thinner, 0), F64(warmth)).ice() <= lake.ice()
+  }
+}
+
 // A plain heat budget for an hour. It works on a list of layers, and has numbers of its own.
 data Properties { joules_to_melt: F64, sun_absorbed: F64, conductivity: F64 }
 
@@ -270,4 +297,43 @@ test "ordinary winter hours agree with a plain heat budget" {
   }
 
   compare_with_budget(hour, 40.0)
+}
+
+// Returns the joules that a dark frost draws in an hour, by freezing one micrometre after another
+// and timing each. It leaves out the lake bed.
+fn joules_drawn_slowly(layers: [Layer], hour: Hour) -> F64 {
+  var drawn = 0.0, seconds = 0.0, resistance = 1.0 / (10.0 + 4.0 * hour.wind_metres_per_second)
+  lake = Layer { material: :black_ice, thickness: 1_000_000 }
+  for index, layer in reverse [lake][..] + layers {
+    step = 1e-6 / properties_of(layer.material).conductivity
+    if index > 0 and layer.material is not :slush {
+      resistance += F64(layer.thickness) * step
+      continue
+    }
+
+    joules = if index > 0 { 200.0 } else { 306.0 }
+    for _ in 0..layer.thickness {
+      seconds += joules * (resistance + step / 2.0) / -hour.air_celsius
+      if seconds > 3600.0 { return drawn }
+      resistance += step
+      drawn += joules
+    }
+  }
+
+  panic("no hour freezes a metre of ice")
+}
+
+test "any frost draws the heat that it would a micrometre at a time" (
+  any_hour: AnyHour,
+  frost: Frost,
+  ice: BareIce,
+) {
+  hour = any_hour.dark_dry_frost(frost)
+  for before in [covered(ice, 0), Column.open_water(), bare_slush(), two_films_of_slush()] {
+    // A negative warmth cancels the lake bed's 2 W/m2.
+    still = Hour { ..hour, bottom_water_celsius: 1.0, is_pump_on: true }
+    after = after_hours(1, still, before, -2.0)
+    drawn = joules_to_melt(after.layers()) - joules_to_melt(before.layers())
+    expect (drawn - joules_drawn_slowly(before.layers(), hour)).abs() <= 306.0
+  }
 }

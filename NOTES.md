@@ -21,6 +21,7 @@ SPEC.md is a short brief, so these were decided without the club.
 - The dock counts as land where it's outside the shoreline.
 - Precipitation is snow at 1 °C or colder, and settles at once to 300 kg/m³. Rain and meltwater drain away, and make no slush.
 - Snow that falls in open water melts and chills it. The first ice is always black ice.
+- New ice insulates within the hour that it forms. Ice that's melting from below insulates as it did at the start of the hour, so it comes out a little thin.
 - Flooding happens at the end of each hour, and goes right up to the waterline. A first cover that's overloaded floods in its first hour.
 - Slush freezes from the top, and the black ice doesn't grow until all of it has frozen.
 - A crust thinner than 1 cm floats up on a new flood. A thicker one stays, and gets a new layer of slush on it.

@@ -75,9 +75,9 @@ test "ice that has closed over the opening is listed as thinned" {
   square = at(0.0, 9.0).square()
   expect not lake.thinned_ice().any(thinned => thinned.square == square)
 
-  // The air takes 200 W/m2 and the lake bed gives 2, which makes 2.3 mm of ice in an hour.
+  // Stefan's law gives 2328 micrometres in this hour, and the lake bed takes 23 of them.
   lake.pass_hours([hour_at(-10.0)])
-  expect lake.thinned_ice().has(ThinnedSquare { square, ice: 2329, black_ice: 2329 })
+  expect lake.thinned_ice().has(ThinnedSquare { square, ice: 2305, black_ice: 2305 })
 }
 
 test "a thinned square's black ice leaves out its snow ice" {
@@ -152,7 +152,7 @@ test "a hole that's out of the pump's reach is chopped too, and refreezes as thi
 
   lake.pass_hours([pumping_at(-10.0)])
   expect lake.profile_at(20.5, 8.5).hazard == :thinned_ice
-  expect lake.chopping_work().thickest_ice == 2329
+  expect lake.chopping_work().thickest_ice == 2305
 }
 
 test "the longer the pump runs at night, the less there is to chop" {

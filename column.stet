@@ -163,6 +163,15 @@ pub fn Column.insulation(self) -> F64 {
 // Slush is snow with water in its pores, so only that water has to freeze.
 const heat_to_freeze_slush = Material.snow_ice.heat_to_melt - Material.slush.heat_to_melt
 
+// Returns how much each joule of cold adds to the insulation, by the ice that it makes.
+pub fn Column.insulation_per_joule(self) -> F64 {
+  if @has_slush() {
+    return 1e-6 / F64(heat_to_freeze_slush) / snow_ice_conductivity
+  }
+
+  1e-6 / F64(Material.black_ice.heat_to_melt) / black_ice_conductivity
+}
+
 // Freezes the highest layer of slush from its top. Returns the cold that's left if it froze
 // through.
 pub fn Column.freeze_top_slush(edit self, cold: Joules) -> Joules {

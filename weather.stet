@@ -83,18 +83,18 @@ pub fn Hour.act_on(self, edit column: Column, pump_warmth: F64) {
   snowfall = @snowfall()
   column.add_snow(snowfall)
 
-  // Snow that falls in open water chills it as it melts.
-  chill = if column.is_open() { snowfall * Material.snow.heat_to_melt } else { 0 }
-  from_air = @heat_from_air(column.surface()) - chill
-  if from_air > 0 { column.melt_from_above(from_air) }
-
-  cold = if from_air < 0 { @freeze_slush(edit column, -from_air) } else { 0 }
-  from_water = @heat_from_water(pump_warmth) - cold
-  if from_water > 0 {
-    column.melt_from_below(from_water)
-  } else {
-    column.grow_black_ice(-from_water)
+  from_air = @heat_from_air(column.surface())
+  var from_water: Int = @heat_from_water(pump_warmth)
+  if column.is_open() {
+    // Open water takes the air's warmth itself, and snow that falls in chills it as it melts.
+    from_water += max(from_air, 0) - snowfall * Material.snow.heat_to_melt
+  } else if from_air > 0 {
+    column.melt_from_above(from_air)
   }
+
+  frost = if from_air < 0 { @freeze_slush(edit column, -from_air) } else { 0.0 }
+  cold = @damping(column).net_cold(frost, F64(from_water))
+  if cold < 0 { column.melt_from_below(-cold) } else { column.grow_black_ice(cold) }
 
   column.flood()
 }
@@ -120,18 +120,47 @@ fn Hour.heat_from_air(self, surface: Material?) -> Int {
   whole((@transfer() * @air_celsius + sun) * seconds_per_hour)
 }
 
-// Freezes the layers of slush from the top down, and returns the cold that then reaches the lake.
+// How many times less heat the highest liquid water loses than a bare surface would. That grows as
+// it freezes, since the new ice insulates it too.
+type Damping { at_first: F64, per_joule: F64 }
+
+fn Hour.damping(self, column: Column) -> Damping {
+  Damping {
+    at_first: 1.0 + @transfer() * column.insulation(),
+    per_joule: @transfer() * column.insulation_per_joule(),
+  }
+}
+
+// Returns the joules that go into new ice, or if it's negative, into melting. `frost` is what a
+// bare surface would lose, and `warmth` is what the water brings.
+//
+// Ice that grows damps the frost by half of its new thickness, on average. So this solves
+// cold = frost / (at_first + per_joule * cold / 2) - warmth, which is Stefan's law.
+fn Damping.net_cold(self, frost: F64, warmth: F64) -> Int {
+  surplus = frost - warmth * @at_first
+  if surplus <= 0.0 { return whole(surplus / @at_first) }
+
+  linear = @at_first + @per_joule * warmth / 2.0
+  whole(2.0 * surplus / (linear + (linear * linear + 2.0 * @per_joule * surplus).sqrt()))
+}
+
+// Freezes the layers of slush from the top down, and returns the frost that's left for the lake.
 // `frost` is what a bare surface would lose. Less of it gets through to each deeper layer.
-fn Hour.freeze_slush(self, edit column: Column, frost: Joules) -> Joules {
+fn Hour.freeze_slush(self, edit column: Column, frost: Joules) -> F64 {
   claim column.exact_slush() <= (old column).exact_slush()
 
   var frost_left = F64(frost)
-  loop {
-    damping = 1.0 + @transfer() * column.insulation()
-    cold = whole(frost_left / damping)
-    if cold == 0 or not column.has_slush() { return cold }
-    frost_left = F64(column.freeze_top_slush(cold)) * damping
+  while column.has_slush() {
+    damping = @damping(column)
+    cold = damping.net_cold(frost_left, 0.0)
+    unused = column.freeze_top_slush(cold)
+    if unused == 0 { return 0.0 }
+
+    used = F64(cold - unused)
+    frost_left -= used * (damping.at_first + damping.per_joule * used / 2.0)
   }
+
+  frost_left
 }
 
 fn Hour.heat_from_water(self, pump_warmth: F64) -> Joules {

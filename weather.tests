@@ -209,22 +209,40 @@ fn joules_to_melt(layers: [Layer]) -> F64 {
   joules
 }
 
-// Returns the joules that a frost draws through the layers in an hour. It spends as many seconds on
-// each layer of slush as that takes to freeze, and the rest on the lake.
-fn joules_drawn(layers: [Layer], bare_watts: F64, transfer: F64) -> F64 {
-  var drawn = 0.0, seconds_left = 3600.0, resistance = 1.0 / transfer
-  degrees = bare_watts / transfer
-  for layer in reverse layers {
-    if layer.material is :slush {
-      seconds = min(seconds_left, 200.0 * F64(layer.thickness) * resistance / degrees)
-      drawn += seconds * degrees / resistance
-      seconds_left -= seconds
-    }
-
-    resistance += F64(layer.thickness) / 1e6 / properties_of(layer.material).conductivity
+// Finds by halving how many joules some degree-seconds of frost draw. All but `offset` of them make
+// ice, which adds `per_joule` to the resistance for each. On average, half of that is there.
+fn joules_through(degree_seconds: F64, resistance: F64, per_joule: F64, offset: F64) -> F64 {
+  var low = 0.0, high = degree_seconds / resistance
+  while high - low > 0.001 {
+    joules = (low + high) / 2.0
+    needed = joules * (resistance + max(joules - offset, 0.0) * per_joule / 2.0)
+    if needed > degree_seconds { high = joules } else { low = joules }
   }
 
-  drawn + seconds_left * degrees / resistance
+  low
+}
+
+// Returns the joules that a frost draws through the layers in an hour. It spends as long on each
+// layer of slush as that takes to freeze, and the rest on the lake.
+fn joules_drawn(layers: [Layer], bare_watts: F64, transfer: F64, from_water: F64) -> F64 {
+  var drawn = 0.0, degree_seconds = 3600.0 * bare_watts / transfer, resistance = 1.0 / transfer
+  for layer in reverse layers {
+    own = F64(layer.thickness) / 1e6 / properties_of(layer.material).conductivity
+    if layer.material is :slush {
+      joules = 200.0 * F64(layer.thickness)
+      needed = joules * (resistance + own / 2.0)
+      if needed >= degree_seconds {
+        return drawn + joules_through(degree_seconds, resistance, own / joules, 0.0)
+      }
+
+      drawn += joules
+      degree_seconds -= needed
+    }
+
+    resistance += own
+  }
+
+  drawn + joules_through(degree_seconds, resistance, 1e-6 / 306.0 / 2.2, from_water)
 }
 
 // Returns the joules that it should take to melt the layers after the hour, unless the water melts
@@ -244,9 +262,16 @@ fn budget_after(hour: Hour, before: [Layer], pump_warmth: F64) -> F64 {
   absorbed = layers.last().map(top => properties_of(top.material).sun_absorbed) else 0.9
   transfer = 10.0 + 4.0 * hour.wind_metres_per_second
   watts = transfer * hour.air_celsius + absorbed * hour.sun_watts_per_square_metre
-  from_above = if watts >= 0.0 { watts * 3600.0 } else { -joules_drawn(layers, -watts, transfer) }
   pump_watts = if hour.is_pump_on { pump_warmth * hour.bottom_water_celsius } else { 0.0 }
-  max(0.0, joules_to_melt(before) + 100.0 * snow - from_above - (2.0 + pump_watts) * 3600.0)
+  from_below = (2.0 + pump_watts) * 3600.0
+  chill = if layers.is_empty() { 100.0 * snow } else { 0.0 }
+  from_above = if watts >= 0.0 {
+    watts * 3600.0
+  } else {
+    -joules_drawn(layers, -watts, transfer, from_below - chill)
+  }
+
+  max(0.0, joules_to_melt(before) + 100.0 * snow - from_above - from_below)
 }
 
 // Has 100 micrometres of slush under a thick crust, and then 30 more under the snow. An hour's

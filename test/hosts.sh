@@ -26,5 +26,15 @@ refuses() {
 refuses '-6 -3 200 40 0 3.2' 'day 1: the wind is out of range'
 refuses '-6 -3 2 40 0' 'day 1: expected six numbers'
 
+# It fails if it can't read the weather, or can't write its report.
+status=0
+dist/club 18 7 < hosts > dist/unread.out 2> dist/refusal.out || status=$?
+test "$status $(cat dist/refusal.out)" = "1 day 1: couldn't read the weather"
+test "$(wc -l < dist/unread.out)" -eq 1
+
+status=0
+dist/club 18 7 < hosts/c/january.txt >&- 2> dist/refusal.out || status=$?
+test "$status $(cat dist/refusal.out)" = "1 couldn't write the report"
+
 compile largest
 dist/largest

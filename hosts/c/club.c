@@ -130,7 +130,8 @@ static bool run_days(avanto_Lake *lake, Schedule schedule) {
   puts("day  open m2  thinned m2  chop kg  minutes  undisturbed lake, from the bottom up, in cm");
 
   char line[256], extra;
-  for (int number = 1; fgets(line, sizeof line, stdin);) {
+  int number = 1;
+  while (fgets(line, sizeof line, stdin)) {
     if (line[0] == '#' || line[0] == '\n') continue;
 
     Day day;
@@ -150,7 +151,8 @@ static bool run_days(avanto_Lake *lake, Schedule schedule) {
     avanto_Lake_chop(lake);
   }
 
-  return true;
+  if (ferror(stdin)) fprintf(stderr, "day %d: couldn't read the weather\n", number);
+  return !ferror(stdin);
 }
 
 int main(int argc, char **argv) {
@@ -170,5 +172,10 @@ int main(int argc, char **argv) {
   bool is_done = run_days(&made.ok, schedule);
   if (is_done) print_map(&made.ok);
   avanto_drop_Lake(&made.ok);
+  if (fflush(stdout) != 0 || ferror(stdout)) {
+    fputs("couldn't write the report\n", stderr);
+    return 1;
+  }
+
   return is_done ? 0 : 1;
 }

@@ -15,6 +15,14 @@ compile club
 dist/club 18 7 < hosts/c/january.txt > dist/january.out
 diff hosts/c/january.expected dist/january.out
 
+# A comment of any length is skipped, even if it ends like a day. So are blank lines, with any ending.
+{
+  for width in $(seq 0 600); do printf "#%${width}s-9 -5 3 60 0 3.2\n" ''; done
+  printf '\n \t\n\r\n'
+  awk '{ printf "%s\r\n", $0 }' hosts/c/january.txt
+} | dist/club 18 7 > dist/january.out
+diff hosts/c/january.expected dist/january.out
+
 # Expects the club's program to refuse a line of weather, with this message.
 refuses() {
   status=0
@@ -25,6 +33,7 @@ refuses() {
 
 refuses '-6 -3 200 40 0 3.2' 'day 1: the wind is out of range'
 refuses '-6 -3 2 40 0' 'day 1: expected six numbers'
+refuses "$(printf '%-300s%s' '-6 -3 2 40 0 3.2' '-6 -3 2 40 0 3.2')" 'day 1: expected six numbers'
 
 # It fails if it can't read the weather, or can't write its report.
 status=0

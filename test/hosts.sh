@@ -26,13 +26,14 @@ diff hosts/c/january.expected dist/january.out
 # Expects the club's program to refuse a line of weather, with this message.
 refuses() {
   status=0
-  echo "$1" | dist/club 18 7 > /dev/null 2> dist/refusal.out || status=$?
+  printf '%b\n' "$1" | dist/club 18 7 > /dev/null 2> dist/refusal.out || status=$?
   test "$status" = 1
   test "$(cat dist/refusal.out)" = "$2"
 }
 
 refuses '-6 -3 200 40 0 3.2' 'day 1: the wind is out of range'
 refuses '-6 -3 2 40 0' 'day 1: expected six numbers'
+refuses '\0000-6 -3 2 40 0 3.2' 'day 1: expected six numbers'
 refuses "$(printf '%-300s%s' '-6 -3 2 40 0 3.2' '-6 -3 2 40 0 3.2')" 'day 1: expected six numbers'
 
 # It fails if it can't read the weather, or can't write its report.

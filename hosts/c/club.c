@@ -6,6 +6,8 @@
 #include "avanto.h"
 #include <math.h>
 #include <stdio.h>
+#include <stdlib.h>
+#include <string.h>
 
 #define COUNT(array) (sizeof(array) / sizeof *(array))
 
@@ -125,34 +127,47 @@ static bool read_clock(const char *text, int *clock) {
   return sscanf(text, "%2d%c", clock, &extra) == 1 && 0 <= *clock && *clock <= HOURS_PER_DAY;
 }
 
-// Returns false if a day couldn't be used.
+// Returns false if the line couldn't be used.
+static bool run_day(avanto_Lake *lake, Schedule schedule, const char *line, int number) {
+  Day day;
+  char extra;
+  if (sscanf(line, "%lf %lf %lf %lf %lf %lf %c", &day.low, &day.high, &day.wind, &day.noon_sun,
+             &day.precipitation, &day.bottom_water, &extra) != 6) {
+    fprintf(stderr, "day %d: expected six numbers\n", number);
+    return false;
+  }
+
+  const char *refused = pass_day(lake, day, schedule);
+  if (refused) {
+    fprintf(stderr, "day %d: the %s is out of range\n", number, refused);
+    return false;
+  }
+
+  print_morning(lake, number);
+  avanto_Lake_chop(lake);
+  return true;
+}
+
+// Returns false if a day couldn't be read or used.
 static bool run_days(avanto_Lake *lake, Schedule schedule) {
   puts("day  open m2  thinned m2  chop kg  minutes  undisturbed lake, from the bottom up, in cm");
 
-  char line[256], extra;
+  char *line = NULL;
+  size_t capacity = 0;
   int number = 1;
-  while (fgets(line, sizeof line, stdin)) {
-    if (line[0] == '#' || line[0] == '\n') continue;
-
-    Day day;
-    if (sscanf(line, "%lf %lf %lf %lf %lf %lf %c", &day.low, &day.high, &day.wind, &day.noon_sun,
-               &day.precipitation, &day.bottom_water, &extra) != 6) {
-      fprintf(stderr, "day %d: expected six numbers\n", number);
-      return false;
-    }
-
-    const char *refused = pass_day(lake, day, schedule);
-    if (refused) {
-      fprintf(stderr, "day %d: the %s is out of range\n", number, refused);
-      return false;
-    }
-
-    print_morning(lake, number++);
-    avanto_Lake_chop(lake);
+  bool is_good = true;
+  for (ssize_t size; is_good && (size = getline(&line, &capacity, stdin)) != -1;) {
+    bool is_blank = strspn(line, " \t\r\n") == (size_t)size;
+    if (!is_blank && line[0] != '#') is_good = run_day(lake, schedule, line, number++);
   }
 
-  if (ferror(stdin)) fprintf(stderr, "day %d: couldn't read the weather\n", number);
-  return !ferror(stdin);
+  free(line);
+  if (is_good && !feof(stdin)) {
+    fprintf(stderr, "day %d: couldn't read the weather\n", number);
+    return false;
+  }
+
+  return is_good;
 }
 
 int main(int argc, char **argv) {

@@ -21,9 +21,12 @@ pub type Lake {
 }
   // No result puts ice or open water on land or under the dock.
   claim every square, _ in @patches { @site.ground_at(square) is :water }
-  // Rule 5. The pump only warms what its water can get to.
+  // Rule 5. Each square gets its own share of the pump's heat, if the current covers it.
   claim every square, patch in @patches {
-    patch.pump_warmth == 0.0 or current.is_joined_to_pump(@site, square)
+    identical(patch.pump_warmth, current.warmth_by_square(@site).get(square) else 0.0)
+  }
+  claim every square, _ in current.warmth_by_square(@site) {
+    @site.ground_at(square) is not :water or @patches.has(square)
   }
 
 // Starts a lake, with the site's first cover all over it.
@@ -45,8 +48,16 @@ export fn Lake.new(site: Site) -> Lake fails SiteProblem {
   column = site.first_cover.column() else panic("the site has been checked")
 
   var patches = Map<Square, Patch>()
-  for square, pump_warmth in current.warmth_by_square(site) {
+  warmth = current.warmth_by_square(site)
+  for square, pump_warmth in warmth {
     invariant every _, patch in patches { not patch.is_in_hole }
+    invariant every warmed, patch in patches {
+      identical(patch.pump_warmth, warmth.get(warmed) else 0.0)
+    }
+
+    invariant every warmed, _ in warmth {
+      _rest.has(warmed) or site.ground_at(warmed) is not :water or patches.has(warmed)
+    }
 
     if site.ground_at(square) is :water { patches[square] = Patch { column, pump_warmth } }
   }
@@ -55,6 +66,13 @@ export fn Lake.new(site: Site) -> Lake fails SiteProblem {
   for at, square in hole {
     invariant every done in hole[..at] { patches.get(done) is some(patch) and patch.is_in_hole }
     invariant every marked, patch in patches { not patch.is_in_hole or hole.has(marked) }
+    invariant every warmed, patch in patches {
+      identical(patch.pump_warmth, warmth.get(warmed) else 0.0)
+    }
+
+    invariant every warmed, _ in warmth {
+      site.ground_at(warmed) is not :water or patches.has(warmed)
+    }
 
     patches.get_or_insert(square, Patch { column }).is_in_hole = true
   }

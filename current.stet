@@ -20,11 +20,6 @@ const aim_strength = 0.5
 
 const millijoules_per_litre_degree = 4_200_000.0
 
-// Says whether there's a way to a square from the pump's, by squares of the lake that share sides.
-pub spec fn is_joined_to_pump(site: Site, square: Square) -> Bool {
-  any way: List<Square> { is_waterway(site, way) and way.has(square) }
-}
-
 spec fn share_a_side(a: Square, b: Square) -> Bool { (a.x - b.x).abs() + (a.y - b.y).abs() == 1 }
 
 // Says whether water could spread over these squares in turn, from the pump, without crossing land.
@@ -41,8 +36,8 @@ spec fn can_enter(site: Site, wet: [Square], square: Square) -> Bool {
 // heat that it gets, in watts per square metre for each degree of the bottom water. The site can't
 // have a problem.
 pub fn warmth_by_square(site: Site) -> Map<Square, F64> {
-  // Rule 5. The water never crosses land.
-  claim every square, _ in result { is_joined_to_pump(site, square) }
+  // Rule 5. The water never crosses land, and only gets to a square over ones that it has covered.
+  claim is_waterway(site, result.keys())
 
   litres_per_second = site.pump.litres_per_second
   covered_area = litres_per_second / 1000.0 / sinking_speed
@@ -50,7 +45,10 @@ pub fn warmth_by_square(site: Site) -> Map<Square, F64> {
   heats = share_out(whole_part(litres_per_second * millijoules_per_litre_degree), count)
 
   var warmth = Map<Square, F64>()
-  for at, square in first_reached(site, count) {
+  squares = first_reached(site, count)
+  for at, square in squares {
+    invariant warmth.keys() == squares[..at]
+
     warmth[square] = F64(heats[at]) / 1000.0 / grid.square_area
   }
 
@@ -102,8 +100,8 @@ type Route { to: Square, distance: F64, arrival: F64, is_direct: Bool }
 // This is the fast marching method. It only steps between squares that share a side, so it can't
 // cross land, and yet its fronts are round.
 fn first_reached(site: Site, count: Size) -> List<Square> {
-  claim result.size <= count
-  claim every square in result { is_joined_to_pump(site, square) }
+  claim result.size <= count and is_waterway(site, result)
+  claim every at in 0..result.size { not result[..at].has(result[at]) }
 
   // The search looks at no more of the lake than the water covers, and the squares around that.
   claim Site.is_in_lake.calls.size <= 8 * count

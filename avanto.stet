@@ -28,21 +28,25 @@ pub type Lake {
   claim every square, _ in current.warmth_by_square(@site) {
     @site.ground_at(square) is not :water or @patches.has(square)
   }
+  // Rule 6. The squares that get chopped are always just those of the site's hole.
+  claim every square in @site.hole_squares() { @patches.has(square) }
+  claim every square, patch in @patches { patch.is_in_hole == @site.hole_squares().has(square) }
 
 // Starts a lake, with the site's first cover all over it.
 export fn Lake.new(site: Site) -> Lake fails SiteProblem {
   // Rule 7. Just the impossible sites are refused.
   claim succeeds == site.is_possible()
 
-  // Rule 6. The squares that will be chopped are just those of the site's hole.
-  claim if succeeds {
-    (every square in site.hole_squares() { result.patches.has(square) })
-      and every square, patch in result.patches {
-        patch.is_in_hole == site.hole_squares().has(square)
-      }
-  }
-
   claim if succeeds { identical(result.site, site) }
+
+  // The first cover is all over the lake.
+  claim if succeeds {
+    result.undisturbed.black_ice == site.first_cover.black_ice
+      and result.undisturbed.exact_ice() == site.first_cover.black_ice + site.first_cover.snow_ice
+      and result.undisturbed.exact_slush() == 0
+      and result.undisturbed.snow == site.first_cover.snow
+      and every _, patch in result.patches { identical(patch.column, result.undisturbed) }
+  }
 
   if site.problem() is some(problem) { fail problem }
   column = site.first_cover.column() else panic("the site has been checked")

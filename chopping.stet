@@ -29,6 +29,7 @@ pub spec fn Chopping.is_work_for(self, columns: [Column]) -> Bool {
   weight = columns.sum(column => column.exact_weight())
   (every column in columns { column.exact_ice() <= @thickest_ice })
     and (@thickest_ice == 0 or any column in columns { column.exact_ice() == @thickest_ice })
+    and @square_metres == F64(covered) * 0.0625
     and (@kilograms - 1) * 16_000_000 < weight <= @kilograms * 16_000_000
     and @minutes == covered.ceil_div(16) + @kilograms.ceil_div(20)
 }

@@ -182,6 +182,10 @@ pub fn Column.freeze_top_slush(edit self, cold: Joules) -> Joules {
   claim @black_ice == old @black_ice
   claim @heat_to_melt_all() - old @heat_to_melt_all() <= cold - result
 
+  // Less than a micrometre's worth is lost, and cold is only left over once the layer has frozen.
+  claim @heat_to_melt_all() - old @heat_to_melt_all() > cold - result - 200
+  claim result == 0 or @floods.size == max((old @floods).size - 1, 0)
+
   flood = @floods.pop() else return cold
   var slush: Micrometres = flood.slush, left: Joules = cold
   crust = flood.crust + use_up(edit slush, edit left, heat_to_freeze_slush)

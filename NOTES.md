@@ -6,6 +6,10 @@ SPEC.md is a short brief, so these were decided without the club.
 - **Are the pump's reach and the chopping rates right for this club?** They are plausible guesses, and haven't been compared with a real hole.
 - **Does the dock stop the current?** We assume that it stands on posts, so water passes under it. A solid pier should be drawn as part of the shoreline.
 - **Where is the swimming hole?** SPEC.md doesn't say who chooses it, so the C program supplies its outline along with the dock's.
+- **Should snow that falls through melted ice cost the pump heat?** Today it's taken to drift away, though snow that lands in open water chills it. So in steady snow, the opening's rim closes and opens by turns: at 1 mm an hour and -3 °C, a pump of 20 litres a second leaves 41 m² open in one hour and 61 m² in the next. Melting all of that snow would give a steadier and smaller opening, but needs slush that floats with no ice under it, which rule 1 forbids.
+- **Is ice thinned if the pump has melted its lowest sheet, but crusts have made up for it?** Today it isn't, if it has as much solid ice and black ice as the rest of the lake. That can happen when the lake has next to no black ice: 10 mm of snow ice under 200 mm of snow can end up as a cover of 50 mm beside a lake of 210 mm. It still has the warning for untested ice. The alternative is to compare the lowest sheet, or the whole cover, as well.
+- **Should a likely slip of the pen be refused?** Today a polygon whose sides cross is accepted, so swapping two corners of a square hole halves it, and halves the chopping. Refusing those would also refuse a surveyed shoreline with one small kink. The sample program likewise accepts a day whose low is above its high.
+- **Are 25 cm squares fine enough for this shore?** The current can pass through a wall that's narrower than that, as if it weren't there. Draw such a wall at least 25 cm wide.
 
 ## Rules that must always hold
 1. A column's layers are in order: black ice at the bottom, then snow ice and slush by turns, and snow on top. Slush and snow always rest on ice.

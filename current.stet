@@ -15,7 +15,7 @@ const sheet_depth = 0.1
 const sinking_speed = 0.00005
 
 // An aimed pump spreads its water in ellipses that have this eccentricity, and the pump at a focus.
-// So the water goes three times as far ahead as behind.
+// So the water goes three times as far ahead as behind. Marching needs it to be under 0.7.
 const aim_strength = 0.5
 
 const millijoules_per_litre_degree = 4_200_000.0
@@ -101,6 +101,8 @@ type Route { to: Square, distance: F64, arrival: F64, is_direct: Bool }
 // cross land, and yet its fronts are round.
 fn first_reached(site: Site, count: Size) -> List<Square> {
   claim result.size <= count and is_waterway(site, result)
+
+  // No square is listed twice.
   claim every at in 0..result.size { not result[..at].has(result[at]) }
 
   // The search looks at no more of the lake than the water covers, and the squares around that.

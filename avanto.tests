@@ -120,6 +120,46 @@ test "the opening shrinks in a harder frost, and grows with warmer water" {
   expect cold < lake.open_area() < mild
 }
 
+test "in steady snow the opening stays small and nearly steady" {
+  first_cover = site.Cover { black_ice: 100_000, snow_ice: 0, snow: 0 }
+  dry = Hour { ..pumping_at(-3.0), wind_metres_per_second: 3.0 }
+  var lake = lake_after(72, dry, Site { ..club(), first_cover })
+  expect lake.open_area() == 32.0625
+
+  for _ in 0..48 {
+    lake.pass_hours([Hour { ..dry, precipitation_millimetres: 2.0 }])
+    expect 12.0 <= lake.open_area() <= 17.0
+  }
+}
+
+// In calm air at 0 degrees, an hour brings only the lake bed's 7200 J/m2.
+fn snowy_skin_after(count: Size, black_ice: Int, snow_ice: Int) -> Lake {
+  calm = Hour { ..hour_at(0.0), wind_metres_per_second: 0.0 }
+  first_cover = site.Cover { black_ice, snow_ice, snow: 1000 }
+  lake_after(count, calm, Site { ..club(), first_cover })
+}
+
+fn Profile.stack(self) -> List<(column.Material, Int)> {
+  @layers.map(layer => (layer.material, layer.thickness))
+}
+
+test "the lake bed has to melt the snow on a skin of black ice before the lake opens" {
+  first = snowy_skin_after(1, 10, 0)
+  expect first.undisturbed_profile().stack() == [(:black_ice, 1), (:slush, 716), (:snow, 240)]
+  expect first.opening() == :closed
+
+  expect snowy_skin_after(14, 10, 0).undisturbed_profile().stack()
+    == [(:black_ice, 1), (:slush, 14), (:snow, 6)]
+
+  last = snowy_skin_after(15, 10, 0)
+  expect last.undisturbed_profile().hazard == :open_water and last.opening() == :unbounded
+}
+
+test "the last micrometre of a skin of snow ice is snow ice" {
+  expect snowy_skin_after(1, 0, 10).undisturbed_profile().stack()
+    == [(:snow_ice, 1), (:slush, 716), (:snow, 239)]
+}
+
 test "the opening is just the spots that are marked as open water" (hours: Hours) {
   var lake = lake_after(24, pumping_at(-5.0))
   lake.pass_hours(hours.map(hour => hour.hour()))

@@ -19,6 +19,7 @@ SPEC.md is a short brief, so these were decided without the club.
 5. The pump never gives the ice more heat than it lifts from the bottom, and its water never crosses land.
 6. Chopping clears the whole swimming hole and nothing else, and the work that's reported is what was cleared.
 7. An impossible entry is refused, and leaves the lake as it was.
+8. No ice, slush or snow leaves a column unless heat has paid to melt it, or the volunteers have chopped it.
 
 ## Other rules
 - A square is land, dock or water according to its centre. So a spit narrower than 25 cm may be missed, and a point within 18 cm of the shore or the dock may be put on the wrong side.

@@ -34,6 +34,10 @@ pub type Column {
   claim every at in 0..@floods.size - 1 { @floods[at].crust > 0 }
   // Rule 3. Nothing but a flood makes slush.
   claim every method except [flood] { @exact_slush() <= old @exact_slush() }
+  // Rule 8. Nothing but melting takes anything away, and each melt claims that its heat paid.
+  claim every method except [melt_from_above, melt_from_below] {
+    @heat_to_melt_all() >= old @heat_to_melt_all()
+  }
 
 pub fn Column.open_water() -> Column { Column { black_ice: 0, snow_ice: 0, floods: [], snow: 0 } }
 
@@ -64,13 +68,9 @@ pub spec fn Column.exact_slush(self) -> Int { slush_in(@floods) }
 spec fn crust_in(floods: [Flood]) -> Int { floods.sum(flood => flood.crust) }
 spec fn slush_in(floods: [Flood]) -> Int { floods.sum(flood => flood.slush) }
 
-// The joules that it would take to melt a column's solid ice, and to melt all of it.
-pub spec fn Column.heat_to_melt_ice(self) -> Int {
-  306 * @black_ice + 300 * (@exact_ice() - @black_ice)
-}
-
+// The joules that it would take to melt all of a column.
 spec fn Column.heat_to_melt_all(self) -> Int {
-  @heat_to_melt_ice() + 100 * (@exact_slush() + @snow)
+  306 * @black_ice + 300 * (@exact_ice() - @black_ice) + 100 * (@exact_slush() + @snow)
 }
 
 // Rule 1, for layers that are listed from the bottom up.
@@ -216,7 +216,7 @@ pub fn Column.melt_from_above(edit self, heat: Joules) {
   claim @exact_slush() <= old @exact_slush()
   claim @exact_ice() <= old @exact_ice() and @black_ice <= old @black_ice
 
-  // It melts no more than the heat pays for, and while there's ice, not a micrometre less.
+  // Rule 8. It melts no more than the heat pays for, and while there's ice, not a micrometre less.
   claim old @heat_to_melt_all() - @heat_to_melt_all() <= heat
   claim @is_open() or old @heat_to_melt_all() - @heat_to_melt_all() > heat - 306
 
@@ -240,15 +240,16 @@ pub fn Column.melt_from_below(edit self, heat: Joules) {
   claim @exact_slush() <= old @exact_slush()
   claim @exact_ice() <= old @exact_ice() and @black_ice <= old @black_ice
 
-  // Rule 5. It melts no more than the heat pays for, and while there's ice, not a micrometre less.
-  claim old @heat_to_melt_ice() - @heat_to_melt_ice() <= heat
-  claim @is_open() or old @heat_to_melt_ice() - @heat_to_melt_ice() > heat - 306
+  // Rules 5 and 8. It melts no more than the heat pays for, and while there's ice, not a micrometre
+  // less.
+  claim old @heat_to_melt_all() - @heat_to_melt_all() <= heat
+  claim @is_open() or old @heat_to_melt_all() - @heat_to_melt_all() > heat - 306
 
   var left: Joules = heat
   melt(edit @black_ice, :black_ice, edit left)
   melt(edit @snow_ice, :snow_ice, edit left)
   while @black_ice == 0 and @snow_ice == 0 and not @floods.is_empty() {
-    invariant is_accounted_for(heat, old @heat_to_melt_ice() - @heat_to_melt_ice(), left)
+    invariant is_accounted_for(heat, old @heat_to_melt_all() - @heat_to_melt_all(), left)
 
     @snow_ice = @floods.remove(0).crust
     melt(edit @snow_ice, :snow_ice, edit left)

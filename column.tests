@@ -151,12 +151,9 @@ table model_density(material: Material) -> Int {
 fn Model.melt(edit self, heat: Int, is_from_above: Bool) {
   var left = heat
   while not @layers.is_empty() {
-    at = if is_from_above { @layers.size - 1 } else { 0 }
-    if @layers[0].material is :slush | :snow {
-      _ = @layers.remove(0)
-      continue
-    }
-
+    // The last micrometre of ice stays for as long as slush or snow lies on it.
+    is_last = @layers[0].thickness == 1 and @layers.get(1)?.material is some(:slush | :snow)
+    at = if is_from_above { @layers.size - 1 } else if is_last { 1 } else { 0 }
     left -= model_heat(@layers[at].material)
     if left < 0 { return }
     @shave(at)
@@ -230,6 +227,29 @@ fn compare_with_model(steps: [Step]) -> Column {
   }
 
   column
+}
+
+type Thin = Int where 0 <= it <= 3
+
+// The layers are so thin that the heat runs out in each of them, at every stage.
+test "any heat from below melts thin layers as it does a plain list" (
+  black_ice: Thin,
+  snow_ice: Thin,
+  floods: [(Thin, Thin); 2],
+  snow: Thin,
+) {
+  var before = dry(black_ice, if black_ice == 0 { snow_ice + 1 } else { snow_ice }, snow)
+  for (slush, crust) in floods {
+    if slush > 0 { before.floods.push(Flood { slush, crust }) }
+    if crust == 0 { break }
+  }
+
+  for heat in 0..5000 {
+    var column = copy before, model = Model { layers: before.layers() }
+    column.melt_from_below(heat)
+    model.melt(heat, false)
+    expect column.layers() == model.layers
+  }
 }
 
 test "a column agrees with a plain list of layers" (steps: Steps) { _ = compare_with_model(steps) }

@@ -245,8 +245,7 @@ fn joules_drawn(layers: [Layer], bare_watts: F64, transfer: F64, from_water: F64
   drawn + joules_through(degree_seconds, resistance, 1e-6 / 306.0 / 2.2, from_water)
 }
 
-// Returns the joules that it should take to melt the layers after the hour, unless the water melts
-// through the lowest ice.
+// Returns the joules that it should take to melt the layers after the hour.
 fn budget_after(hour: Hour, before: [Layer], pump_warmth: F64) -> F64 {
   snow = if hour.air_celsius <= 1.0 {
     (hour.precipitation_millimetres * 1e3 / 0.3).round()
@@ -291,11 +290,20 @@ fn bare_crust(thickness: Micrometres) -> Column {
   column
 }
 
-// Tries an hour on every kind of surface. No hour melts through these columns' black ice.
+// Has a micrometre of black ice under some slush, and then any crust and the snow.
+fn flooded_skin(snow: Micrometres, crust: Micrometres) -> Column {
+  var column = covered(1, snow)
+  column.flood()
+  _ = column.freeze_top_slush(crust * 200)
+  column
+}
+
+// Tries an hour on every kind of surface, and on ice that's thin enough to melt through.
 fn compare_with_budget(hour: Hour, pump_warmth: F64) {
   dry = [Column.open_water(), covered(300_000, 0), covered(300_000, 900), bare_snow_ice()]
   wet = [bare_slush(), bare_crust(1), bare_crust(29_900), two_films_of_slush()]
-  for before in dry[..] + wet[..] {
+  thin = [covered(10, 1000), covered(2000, 50_000), flooded_skin(9000, 0), flooded_skin(4000, 500)]
+  for before in dry[..] + wet[..] + thin[..] {
     after = after_hours(1, hour, before, pump_warmth)
 
     // Up to a micrometre of ice is lost to rounding at the top, and another at the bottom.

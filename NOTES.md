@@ -6,7 +6,6 @@ SPEC.md is a short brief, so these were decided without the club.
 - **Are the pump's reach and the chopping rates right for this club?** They are plausible guesses, and haven't been compared with a real hole.
 - **Does the dock stop the current?** We assume that it stands on posts, so water passes under it. A solid pier should be drawn as part of the shoreline.
 - **Where is the swimming hole?** SPEC.md doesn't say who chooses it, so the C program supplies its outline along with the dock's.
-- **Should snow that falls through melted ice cost the pump heat?** Today it's taken to drift away, though snow that lands in open water chills it. So in steady snow, the opening's rim closes and opens by turns: at 1 mm an hour and -3 °C, a pump of 20 litres a second leaves 41 m² open in one hour and 61 m² in the next. Melting all of that snow would give a steadier and smaller opening, but needs slush that floats with no ice under it, which rule 1 forbids.
 - **Is ice thinned if the pump has melted its lowest sheet, but crusts have made up for it?** Today it isn't, if it has as much solid ice and black ice as the rest of the lake. That can happen when the lake has next to no black ice: 10 mm of snow ice under 200 mm of snow can end up as a cover of 50 mm beside a lake of 210 mm. It still has the warning for untested ice. The alternative is to compare the lowest sheet, or the whole cover, as well.
 - **Should a likely slip of the pen be refused?** Today a polygon whose sides cross is accepted, so swapping two corners of a square hole halves it, and halves the chopping. Refusing those would also refuse a surveyed shoreline with one small kink. The sample program likewise accepts a day whose low is above its high.
 - **Are 25 cm squares fine enough for this shore?** The current can pass through a wall that's narrower than that, as if it weren't there. Draw such a wall at least 25 cm wide.
@@ -30,7 +29,8 @@ SPEC.md is a short brief, so these were decided without the club.
 - Flooding happens at the end of each hour, and goes right up to the waterline. A first cover that's overloaded floods in its first hour.
 - Slush freezes from the top, and the black ice doesn't grow until all of it has frozen.
 - A crust thinner than 1 cm floats up on a new flood. A thicker one stays, and gets a new layer of slush on it.
-- Slush and snow fall into the lake when the ice under them melts.
+- Heat from below, whether the pump's or the lake bed's, melts slush and snow at the same cost as heat from above. It leaves the last micrometre of ice under them, melts them from the bottom up, and only then melts that micrometre and carries on upward. It starts on them as soon as only that micrometre is left, even if it couldn't have melted the micrometre.
+- A square with that one micrometre isn't open water. It floods, freezes, is judged thinned and is chopped like any other.
 - The lake bed gives all the ice 2 W/m². So fully loaded ice keeps sinking a little, and may show a film of slush a few micrometres thick.
 - Each litre per second of the pump covers 20 m² before it sinks again. An aimed pump reaches three times as far ahead as behind.
 - The current starts and stops with the hour. Open water stores no heat, and the pump doesn't use up the warm bottom water.

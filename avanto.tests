@@ -160,6 +160,24 @@ test "the last micrometre of a skin of snow ice is snow ice" {
     == [(:snow_ice, 1), (:slush, 716), (:snow, 239)]
 }
 
+test "slush on a micrometre of ice is thinned ice, and freezes and is chopped like any other" {
+  first_cover = site.Cover { black_ice: 100, snow_ice: 0, snow: 100_000 }
+  var lake = lake_after(1, pumping_at(0.0), Site { ..small_site(), first_cover })
+  skin = lake.profile_at(0.0, 10.0)
+  expect skin.layers.map(layer => layer.material) == [:black_ice, :slush, :snow]
+  expect skin.hazard == :thinned_ice and lake.opening() == :closed
+  expect lake.thinned_ice()
+    .has(ThinnedSquare { square: at(0.0, 10.0).square(), ice: 1, black_ice: 1 })
+
+  work = lake.chopping_work()
+  expect work.square_metres == 12.0 and work.thickest_ice == 1 and work.kilograms > 12 * 50
+
+  lake.pass_hours([hour_at(-10.0)])
+  expect lake.profile_at(0.0, 10.0).layers[2].material == :snow_ice
+  _ = lake.chop()
+  expect lake.open_area() == 12.0
+}
+
 test "the opening is just the spots that are marked as open water" (hours: Hours) {
   var lake = lake_after(24, pumping_at(-5.0))
   lake.pass_hours(hours.map(hour => hour.hour()))

@@ -235,7 +235,8 @@ pub fn Column.melt_from_above(edit self, heat: Joules) {
   melt(edit @black_ice, :black_ice, edit left)
 }
 
-// Melts the ice from the bottom up. Slush or snow that loses the ice under it falls into the lake.
+// Melts the layers from the bottom up. Slush and snow have to rest on ice, so the last micrometre
+// under them stays until they have melted.
 pub fn Column.melt_from_below(edit self, heat: Joules) {
   claim @exact_slush() <= old @exact_slush()
   claim @exact_ice() <= old @exact_ice() and @black_ice <= old @black_ice
@@ -246,16 +247,43 @@ pub fn Column.melt_from_below(edit self, heat: Joules) {
   claim @is_open() or old @heat_to_melt_all() - @heat_to_melt_all() > heat - 306
 
   var left: Joules = heat
-  melt(edit @black_ice, :black_ice, edit left)
-  melt(edit @snow_ice, :snow_ice, edit left)
-  while @black_ice == 0 and @snow_ice == 0 and not @floods.is_empty() {
+  loop {
     invariant is_accounted_for(heat, old @heat_to_melt_all() - @heat_to_melt_all(), left)
+    invariant @exact_ice() <= old @exact_ice()
 
-    @snow_ice = @floods.remove(0).crust
-    melt(edit @snow_ice, :snow_ice, edit left)
+    melt_to_last_micrometre(edit @black_ice, edit @snow_ice, edit left)
+    if left == 0 { return }
+    if @floods.is_empty() { break }
+
+    melt(edit @floods[0].slush, :slush, edit left)
+    if @floods[0].slush > 0 { return }
+
+    // With no slush between them, the micrometre and the crust are one sheet.
+    flood = @floods.remove(0)
+    @snow_ice += flood.crust
   }
 
-  if @black_ice == 0 and @snow_ice == 0 { @snow = 0 }
+  melt(edit @snow, :snow, edit left)
+  melt(edit @black_ice, :black_ice, edit left)
+  melt(edit @snow_ice, :snow_ice, edit left)
+}
+
+// Melts the lowest sheet of ice from the bottom up, apart from its top micrometre.
+fn melt_to_last_micrometre(
+  edit black_ice: Micrometres,
+  edit snow_ice: Micrometres,
+  edit heat: Joules,
+) {
+  if snow_ice > 0 {
+    snow_ice -= 1
+    melt(edit black_ice, :black_ice, edit heat)
+    melt(edit snow_ice, :snow_ice, edit heat)
+    snow_ice += 1
+  } else if black_ice > 0 {
+    black_ice -= 1
+    melt(edit black_ice, :black_ice, edit heat)
+    black_ice += 1
+  }
 }
 
 // Heat is only lost to rounding at the layer where it runs out.

@@ -68,11 +68,18 @@ test "warm air melts the layers from the top down" {
   expect column.is_open()
 }
 
-test "slush falls out when warm water melts the ice under it" {
+test "warm water melts slush and snow before the last micrometre of ice under them" {
   var column = twice_flooded()
-  column.melt_from_below(10 * 306 + 20 * 300 + 5 * 300)
+  column.melt_from_below(10 * 306 + 19 * 300 + 10 * 100)
+  expect column.stack()
+    == [(:snow_ice, 1), (:slush, 20), (:snow_ice, 40), (:slush, 50), (:snow, 60)]
+  column.melt_from_below(20 * 100 + 6 * 300)
   expect column.stack() == [(:snow_ice, 35), (:slush, 50), (:snow, 60)]
-  column.melt_from_below(35 * 300)
+  column.melt_from_below(34 * 300 + 50 * 100 + 15 * 100)
+  expect column.stack() == [(:snow_ice, 1), (:snow, 45)]
+  column.melt_from_below(45 * 100 + 299)
+  expect column.stack() == [(:snow_ice, 1)]
+  column.melt_from_below(300)
   expect column.is_open() and column.total() == 0
 }
 

@@ -121,9 +121,8 @@ test "the opening shrinks in a harder frost, and grows with warmer water" {
 }
 
 test "in steady snow the opening stays small and nearly steady" {
-  first_cover = site.Cover { black_ice: 100_000, snow_ice: 0, snow: 0 }
   dry = Hour { ..pumping_at(-3.0), wind_metres_per_second: 3.0 }
-  var lake = lake_after(72, dry, Site { ..club(), first_cover })
+  var lake = lake_after(72, dry, example_site())
   expect lake.open_area() == 32.0625
 
   for _ in 0..48 {
@@ -211,6 +210,27 @@ test "a hole that's out of the pump's reach is chopped too, and refreezes as thi
   lake.pass_hours([pumping_at(-10.0)])
   expect lake.profile_at(20.5, 8.5).hazard == :thinned_ice
   expect lake.chopping_work().thickest_ice == 2305
+}
+
+// The site in README.md.
+fn example_site() -> Site {
+  Site { ..club(), first_cover: site.Cover { black_ice: 100_000, snow_ice: 0, snow: 0 } }
+}
+
+test "a hole may repeat a corner, or touch its own side" {
+  closed: List<Point> = rectangle(-2.0, 8.0, 2.0, 11.0) + [at(-2.0, 8.0)]
+  expect Lake.new(Site { ..example_site(), hole: closed }).chopping_work()
+    == Chopping { square_metres: 12.0, thickest_ice: 100_000, kilograms: 1101, minutes: 68 }
+
+  pinched: List<Point> = [at(-2.0, 8.0), at(2.0, 8.0), at(2.0, 11.0), at(0.0, 8.0), at(-2.0, 11.0)]
+  expect Lake.new(Site { ..example_site(), hole: pinched }).chopping_work()
+    == Chopping { square_metres: 6.0, thickest_ice: 100_000, kilograms: 551, minutes: 34 }
+}
+
+test "a shoreline may have a kink" {
+  kink: List<Point> = [at(0.0, 800.0), at(1.0, 801.0), at(1.0, 799.0), at(-500.0, 800.0)]
+  shoreline = [at(-500.0, 0.0), at(500.0, 0.0), at(500.0, 800.0)][..] + kink
+  expect Lake.new(Site { ..example_site(), shoreline }).chopping_work().minutes == 68
 }
 
 test "the longer the pump runs at night, the less there is to chop" {

@@ -28,6 +28,30 @@ test "a hole has to have some water, but not too much" {
   expect Site { ..club(), hole: rectangle(0.0, 9.0, 1.0, 109.1) }.problem() == :hole_too_large
 }
 
+fn crossed_hole() -> List<Point> { [at(-2.0, 8.0), at(2.0, 11.0), at(2.0, 8.0), at(-2.0, 11.0)] }
+fn crossed_dock() -> List<Point> { [at(-1.0, -2.0), at(1.0, 8.0), at(1.0, -2.0), at(-1.0, 8.0)] }
+
+test "a hole or a dock with two corners swapped is refused, and the dock is named first" {
+  expect Site { ..club(), hole: crossed_hole() }.problem()?.reason
+    == "the hole's sides cross, so check the order of its corners"
+
+  hole = each(club().hole, crossed_hole())
+  expect Site { ..club(), dock: crossed_dock(), hole }.problem()?.reason
+    == "the dock's sides cross, so check the order of its corners"
+}
+
+test "any other problem is named before sides that cross" {
+  crossed = Site { ..club(), dock: crossed_dock(), hole: crossed_hole() }
+  wide: List<Point> = [at(-2.0, 8.0), at(200.0, 11.0), at(200.0, 8.0), at(-2.0, 11.0)]
+  expect Site { ..crossed, hole: wide }.problem() == :hole_too_large
+
+  ashore = crossed_hole().map(corner => at(corner.east, -corner.north))
+  expect Site { ..crossed, hole: ashore }.problem() == :hole_has_no_water
+
+  first_cover = Cover { black_ice: -1, snow_ice: 0, snow: 0 }
+  expect Site { ..crossed, first_cover }.problem() == :bad_cover
+}
+
 test "the pump has to be in the lake, and may be under the dock" {
   pump = club().pump
   expect with_pump(Pump { ..pump, position: at(0.0, 7.0) }).problem() is none

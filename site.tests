@@ -52,6 +52,66 @@ test "any other problem is named before sides that cross" {
   expect Site { ..crossed, first_cover }.problem() == :bad_cover
 }
 
+// Works out in whole numbers where each two sides' lines meet, as a share of the way along each.
+fn has_exact_crossing(corners: [(Int, Int)]) -> Bool {
+  for i, a in corners {
+    for j, c in corners {
+      (b, d) = (corners[(i + 1) % corners.size], corners[(j + 1) % corners.size])
+      whole = (b.0 - a.0) * (d.1 - c.1) - (b.1 - a.1) * (d.0 - c.0)
+      along_first = (c.0 - a.0) * (d.1 - c.1) - (c.1 - a.1) * (d.0 - c.0)
+      along_second = (c.0 - a.0) * (b.1 - a.1) - (c.1 - a.1) * (b.0 - a.0)
+      if 0 < along_first < whole and 0 < along_second < whole { return true }
+    }
+  }
+
+  false
+}
+
+// Tries corners that are in whole millimetres, as the club would type them, for the dock and the
+// hole. Few of those are exact as an F64, so a corner that's on a side is usually a little off it.
+fn compare_with_exact_crossing(millimetres: [(Int, Int)]) {
+  corners = millimetres.map(((east, north)) => at(F64(east) / 1000.0, F64(north) / 1000.0))
+  does_cross = has_exact_crossing(millimetres)
+  lake = Site { ..club(), shoreline: rectangle(-1e7, -1e7, 1e7, 1e7) }
+
+  with_dock = Site { ..lake, dock: corners, hole: rectangle(50.0, 50.0, 50.5, 50.5) }
+  expect with_dock.problem()?.name == if does_cross { "dock_sides_cross" } else { none }
+
+  with_hole = Site { ..lake, hole: corners }
+  if with_hole.hole_squares().is_empty() {
+    expect with_hole.problem() == :hole_has_no_water
+  } else {
+    expect with_hole.problem()?.name == if does_cross { "hole_sides_cross" } else { none }
+  }
+}
+
+// The map's origin, a place in Finland's national grid, and the map's far corner, in millimetres.
+const origins = [(0, 0), (385_700_100, 6_672_100_700), (-9_999_990_100, 9_999_990_300)]
+
+// So few places make corners repeat, and sides touch and lie along each other.
+type Place = Int where 0 <= it <= 4
+type Places = List<(Place, Place)> where 3 <= it.size <= 8
+
+test "any hole or dock is refused just when two of its sides cross" (places: Places) {
+  for (east, north) in origins {
+    compare_with_exact_crossing(places.map(((x, y)) => (east + 700 * x, north + 300 * y)))
+  }
+}
+
+test "a corner may touch a slanting side, but not go a millimetre through it" {
+  (east, north) = each(origins)
+  (run, rise) = each((300, 100), (100, -700), (-130, 270), (0, 110), (170, 0))
+  for along in 1..10 {
+    for gap in -1..=1 {
+      tip = (along * run - gap * rise.sign(), along * rise + gap * run.sign())
+      end = (10 * run, 10 * rise)
+      corners = [(0, 0), end, (end.0 - 3 * rise, end.1 + 3 * run), tip, (-3 * rise, 3 * run)]
+      expect has_exact_crossing(corners) == (gap < 0)
+      compare_with_exact_crossing(corners.map(((x, y)) => (east + x, north + y)))
+    }
+  }
+}
+
 test "the pump has to be in the lake, and may be under the dock" {
   pump = club().pump
   expect with_pump(Pump { ..pump, position: at(0.0, 7.0) }).problem() is none

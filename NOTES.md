@@ -7,7 +7,7 @@ SPEC.md is a short brief, so these were decided without the club.
 - **Does the dock stop the current?** We assume that it stands on posts, so water passes under it. A solid pier should be drawn as part of the shoreline.
 - **Where is the swimming hole?** SPEC.md doesn't say who chooses it, so the C program supplies its outline along with the dock's.
 - **Is ice thinned if the pump has melted its lowest sheet, but crusts have made up for it?** Today it isn't, if it has as much solid ice and black ice as the rest of the lake. That can happen when the lake has next to no black ice: 10 mm of snow ice under 200 mm of snow can end up as a cover of 50 mm beside a lake of 210 mm. It still has the warning for untested ice. The alternative is to compare the lowest sheet, or the whole cover, as well.
-- **Should a likely slip of the pen be refused?** Today a polygon whose sides cross is accepted, so swapping two corners of a square hole halves it, and halves the chopping. Refusing those would also refuse a surveyed shoreline with one small kink. The sample program likewise accepts a day whose low is above its high.
+- **Should a likely slip of the pen be refused?** The sample program accepts a day whose low is above its high.
 - **Are 25 cm squares fine enough for this shore?** The current can pass through a wall that's narrower than that, as if it weren't there. Draw such a wall at least 25 cm wide.
 
 ## Rules that must always hold
@@ -23,6 +23,9 @@ SPEC.md is a short brief, so these were decided without the club.
 ## Other rules
 - A square is land, dock or water according to its centre. So a spit narrower than 25 cm may be missed, and a point within 18 cm of the shore or the dock may be put on the wrong side.
 - The dock counts as land where it's outside the shoreline.
+- A hole or a dock is refused if two of its sides cross, which means that they pass through each other at a point that's an end of neither. Sides may touch or lie along each other, and a corner may be given twice.
+- A corner counts as on a side if the rounding of its coordinates could account for the gap. So one that's typed in decimals can touch a slanting side.
+- Any other problem with a site is named before sides that cross, and the dock's sides before the hole's. Each refusal keeps its number in C.
 - Precipitation is snow at 1 °C or colder, and settles at once to 300 kg/m³. Rain and meltwater drain away, and make no slush.
 - Snow that falls in open water melts and chills it. The first ice is always black ice.
 - New ice insulates within the hour that it forms. Ice that's melting from below insulates as it did at the start of the hour, so it comes out a little thin.

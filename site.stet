@@ -1,6 +1,7 @@
 // The club's shoreline, dock, swimming hole and pump.
 
 import ./column { Column }
+import ./crossing { has_crossing_sides }
 import ./grid { Point, Square }
 
 // How far the swimming hole may stretch from west to east, or from south to north, in metres. Each
@@ -21,7 +22,8 @@ pub data Pump {
 // open water that's ready to freeze.
 pub data Cover { black_ice: Int, snow_ice: Int, snow: Int }
 
-// Each polygon lists its corners in order, in either direction.
+// Each polygon lists its corners in order, in either direction. Only the shoreline's sides may
+// cross.
 pub data Site {
   // The edge of the whole lake, with the water inside it.
   shoreline: List<Point>,
@@ -33,7 +35,7 @@ pub data Site {
   first_cover: Cover,
 }
 
-// What's wrong with a site.
+// What's wrong with a site. C programs know these by their numbers, so new ones go at the end.
 pub table SiteProblem | reason: Str {
   bad_shoreline       | "the shoreline needs at least three corners, all on the map"
   bad_dock            | "the dock needs at least three corners, all on the map"
@@ -44,6 +46,8 @@ pub table SiteProblem | reason: Str {
   bad_flow            | "the pump's flow has to be from 1 to 500 litres a second"
   bad_heading         | "the pump's heading has to be from 0 to 360 degrees"
   bad_cover           | "the first layers have to be from 0 to 5 metres thick, and snow needs ice under it"
+  dock_sides_cross    | "the dock's sides cross, so check the order of its corners"
+  hole_sides_cross    | "the hole's sides cross, so check the order of its corners"
 }
 
 // Says what's wrong, in English.
@@ -69,6 +73,10 @@ pub fn Site.hole_squares(self) -> List<Square> {
 
 // All that SiteProblem's messages ask of a site.
 pub spec fn Site.is_possible(self) -> Bool {
+  @is_within_limits() and not has_crossing_sides(@dock) and not has_crossing_sides(@hole)
+}
+
+spec fn Site.is_within_limits(self) -> Bool {
   is_drawn_on_map(@shoreline)
     and is_drawn_on_map(@dock)
     and is_drawn_on_map(@hole)
@@ -103,6 +111,11 @@ spec fn Cover.is_possible(self) -> Bool {
 pub fn Site.problem(self) -> SiteProblem? {
   claim (result is none) == @is_possible()
 
+  // Sides that cross are only named if nothing else is wrong, and the dock's come first.
+  claim (result == :dock_sides_cross) == (@is_within_limits() and has_crossing_sides(@dock))
+  claim (result == :hole_sides_cross)
+    == (@is_within_limits() and not has_crossing_sides(@dock) and has_crossing_sides(@hole))
+
   if not is_polygon(@shoreline) { return :bad_shoreline }
   if not is_polygon(@dock) { return :bad_dock }
   if not is_polygon(@hole) { return :bad_hole }
@@ -116,6 +129,8 @@ pub fn Site.problem(self) -> SiteProblem? {
   if not 1.0 <= @pump.litres_per_second <= 500.0 { return :bad_flow }
   if @pump.heading_degrees is some(heading) and not 0.0 <= heading <= 360.0 { return :bad_heading }
   if @first_cover.column() is none { return :bad_cover }
+  if has_crossing_sides(@dock) { return :dock_sides_cross }
+  if has_crossing_sides(@hole) { return :hole_sides_cross }
   none
 }
 

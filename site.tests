@@ -75,13 +75,13 @@ fn compare_with_exact_crossing(millimetres: [(Int, Int)]) {
   lake = Site { ..club(), shoreline: rectangle(-1e7, -1e7, 1e7, 1e7) }
 
   with_dock = Site { ..lake, dock: corners, hole: rectangle(50.0, 50.0, 50.5, 50.5) }
-  expect with_dock.problem()?.name == if does_cross { "dock_sides_cross" } else { none }
+  expect with_dock.problem() == if does_cross { SiteProblem.dock_sides_cross } else { none }
 
   with_hole = Site { ..lake, hole: corners }
   if with_hole.hole_squares().is_empty() {
     expect with_hole.problem() == :hole_has_no_water
   } else {
-    expect with_hole.problem()?.name == if does_cross { "hole_sides_cross" } else { none }
+    expect with_hole.problem() == if does_cross { SiteProblem.hole_sides_cross } else { none }
   }
 }
 
@@ -110,6 +110,16 @@ test "a corner may touch a slanting side, but not go a millimetre through it" {
       compare_with_exact_crossing(corners.map(((x, y)) => (east + x, north + y)))
     }
   }
+}
+
+test "a shoreline that crosses itself has water wherever it goes around an odd number of times" {
+  eight = Site { ..club(), shoreline: crossed_hole() }
+  expect eight.is_in_lake(at(-1.5, 9.5).square()) and eight.is_in_lake(at(1.5, 9.5).square())
+  expect not eight.is_in_lake(at(0.0, 10.5).square())
+
+  curl: List<Point> = [at(0.0, 0.0), at(4.0, 0.0), at(4.0, 3.0), at(1.0, 3.0), at(1.0, 1.0)]
+  curled = Site { ..club(), shoreline: curl + [at(3.0, 1.0), at(3.0, 4.0), at(0.0, 4.0)] }
+  expect curled.is_in_lake(at(0.5, 2.0).square()) and not curled.is_in_lake(at(2.0, 2.0).square())
 }
 
 test "the pump has to be in the lake, and may be under the dock" {

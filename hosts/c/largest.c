@@ -49,6 +49,21 @@ static void largest_site_in_the_wildest_weather(void) {
   avanto_drop_Lake(&made.ok);
 }
 
+// Trying every pair of this dock's sides for a crossing would take minutes.
+static void dock_with_many_corners(void) {
+  enum { CORNERS = 400000 };
+  static avanto_Point dock[CORNERS];
+  for (int i = 0; i < CORNERS; i++) {
+    dock[i] = (avanto_Point){-5 + cos(2 * M_PI * i / CORNERS), 4 * sin(2 * M_PI * i / CORNERS)};
+  }
+
+  avanto_Site site = site_at((avanto_Point){0, 0}, 1, 1);
+  site.dock = (avanto_PointList){dock, CORNERS, 0};
+  avanto_LakeOrSiteProblem made = avanto_Lake_new(&site);
+  CHECK(made.kind == avanto_LakeOrSiteProblem_ok);
+  avanto_drop_Lake(&made.ok);
+}
+
 // From November to the end of May, with 170 mm of precipitation and the pump on at night.
 static void whole_winter(void) {
   avanto_Site site = site_at((avanto_Point){0, 0}, 4, 25);
@@ -87,5 +102,6 @@ static void whole_winter(void) {
 
 int main(void) {
   largest_site_in_the_wildest_weather();
+  dock_with_many_corners();
   whole_winter();
 }

@@ -48,6 +48,27 @@ static void bad_site_is_refused(void) {
   CHECK(made.kind == avanto_LakeOrSiteProblem_failed && made.failed == avanto_SiteProblem_bad_shoreline);
 }
 
+static void crossing_sides_are_refused(void) {
+  avanto_Site site = club_site();
+  site.hole.data = (avanto_Point[]){{-2, 8}, {2, 11}, {2, 8}, {-2, 11}};
+  avanto_LakeOrSiteProblem made = avanto_Lake_new(&site);
+  CHECK(made.kind == avanto_LakeOrSiteProblem_failed && made.failed == avanto_SiteProblem_hole_sides_cross);
+  CHECK(starts_with(avanto_SiteProblem_message(made.failed), "the hole's sides cross"));
+}
+
+static void refusals_keep_their_numbers(void) {
+  const avanto_SiteProblem problems[] = {
+      avanto_SiteProblem_bad_shoreline,     avanto_SiteProblem_bad_dock,
+      avanto_SiteProblem_bad_hole,          avanto_SiteProblem_hole_too_large,
+      avanto_SiteProblem_hole_has_no_water, avanto_SiteProblem_pump_outside_lake,
+      avanto_SiteProblem_bad_flow,          avanto_SiteProblem_bad_heading,
+      avanto_SiteProblem_bad_cover,         avanto_SiteProblem_dock_sides_cross,
+      avanto_SiteProblem_hole_sides_cross,
+  };
+
+  for (size_t i = 0; i < sizeof problems / sizeof *problems; i++) CHECK(problems[i] == i);
+}
+
 static void bad_weather_changes_nothing(void) {
   avanto_Lake lake = new_lake(club_site());
   avanto_Hour hours[] = {{.air_celsius = -20}, {.wind_metres_per_second = NAN}};
@@ -178,6 +199,8 @@ static void threads_read_one_lake_and_change_their_own(void) {
 
 int main(void) {
   bad_site_is_refused();
+  crossing_sides_are_refused();
+  refusals_keep_their_numbers();
   bad_weather_changes_nothing();
   heavy_snow_floods_the_ice();
   thickest_ice_still_has_a_warning();

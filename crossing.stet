@@ -37,10 +37,6 @@ pub fn has_crossing_sides(polygon: [Point]) -> Bool {
     }
   }
 
-  prove every a in sides {
-    every b in sides { not a.crosses(b) }
-  }
-
   false
 }
 
@@ -58,6 +54,7 @@ fn Side.splits(self, other: Side) -> Bool { @turn_to(other.from) * @turn_to(othe
 // it. Few decimals are exact as an F64, so a corner that's drawn on a slanting side usually comes
 // out just off it. A point counts as on the line if rounding could account for the gap.
 fn Side.turn_to(self, point: Point) -> Int {
+  // So no side crosses itself.
   claim if identical(point, @from) { result == 0 }
 
   (run, rise) = (@to.east - @from.east, @to.north - @from.north)

@@ -26,7 +26,7 @@ diff hosts/c/january.expected dist/january.out
 # Expects the club's program to refuse a line of weather, with this message.
 refuses() {
   status=0
-  printf '%b\n' "$1" | dist/club 18 7 > /dev/null 2> dist/refusal.out || status=$?
+  printf '%b\n' "$1" | dist/club 18 7 > dist/refused.out 2> dist/refusal.out || status=$?
   test "$status" = 1
   test "$(cat dist/refusal.out)" = "$2"
 }
@@ -35,6 +35,12 @@ refuses '-6 -3 200 40 0 3.2' 'day 1: the wind is out of range'
 refuses '-6 -3 2 40 0' 'day 1: expected six numbers'
 refuses '\0000-6 -3 2 40 0 3.2' 'day 1: expected six numbers'
 refuses "$(printf '%-300s%s' '-6 -3 2 40 0 3.2' '-6 -3 2 40 0 3.2')" 'day 1: expected six numbers'
+
+# A day whose low is above its high stops the report after the morning before, with no map.
+refuses '-5 -5 2 40 0 3.2\n-3 -9 2 40 0 99' 'day 2: the low is above the high'
+echo '-5 -5 2 40 0 3.2' | dist/club 18 7 > dist/one_day.out
+head -n 2 dist/one_day.out | diff - dist/refused.out
+refuses '-3 -9 2 40 0 3.2' 'day 1: the low is above the high'
 
 # It fails if it can't read the weather, or can't write its report.
 status=0

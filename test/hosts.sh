@@ -40,7 +40,21 @@ refuses "$(printf '%-300s%s' '-6 -3 2 40 0 3.2' '-6 -3 2 40 0 3.2')" 'day 1: exp
 refuses '-5 -5 2 40 0 3.2\n-3 -9 2 40 0 99' 'day 2: the low is above the high'
 echo '-5 -5 2 40 0 3.2' | dist/club 18 7 > dist/one_day.out
 head -n 2 dist/one_day.out | diff - dist/refused.out
-refuses '-3 -9 2 40 0 3.2' 'day 1: the low is above the high'
+
+# Any two temperatures, listed here from the coldest, run just if they're in order and in range.
+temperatures='-inf -61 -60 -9 -3 -2.99 0 4 50 51 inf'
+for low in $temperatures; do
+  is_in_order=false
+  for high in $temperatures; do
+    if [ "$high" = "$low" ]; then is_in_order=true; fi
+    day="$low $high 2 40 0 3.2"
+    case "$is_in_order $low $high" in
+      false*) refuses "$day" 'day 1: the low is above the high' ;;
+      *inf* | *-61* | *51*) refuses "$day" 'day 1: the air temperature is out of range' ;;
+      *) echo "$day" | dist/club 18 7 > /dev/null ;;
+    esac
+  done
+done
 
 # It fails if it can't read the weather, or can't write its report.
 status=0

@@ -7,7 +7,6 @@ SPEC.md is a short brief, so these were decided without the club.
 - **Does the dock stop the current?** We assume that it stands on posts, so water passes under it. A solid pier should be drawn as part of the shoreline.
 - **Where is the swimming hole?** SPEC.md doesn't say who chooses it, so the C program supplies its outline along with the dock's.
 - **Is ice thinned if the pump has melted its lowest sheet, but crusts have made up for it?** Today it isn't, if it has as much solid ice and black ice as the rest of the lake. That can happen when the lake has next to no black ice: 10 mm of snow ice under 200 mm of snow can end up as a cover of 50 mm beside a lake of 210 mm. It still has the warning for untested ice. The alternative is to compare the lowest sheet, or the whole cover, as well.
-- **Should a likely slip of the pen be refused?** The sample program accepts a day whose low is above its high.
 - **Are 25 cm squares fine enough for this shore?** The current can pass through a wall that's narrower than that, as if it weren't there. Draw such a wall at least 25 cm wide.
 
 ## Rules that must always hold
@@ -38,3 +37,4 @@ SPEC.md is a short brief, so these were decided without the club.
 - Each litre per second of the pump covers 20 m² before it sinks again. An aimed pump reaches three times as far ahead as behind.
 - The current starts and stops with the hour. Open water stores no heat, and the pump doesn't use up the warm bottom water.
 - Chopping takes one volunteer a minute for each square metre, and a minute for each 20 kg. Each of the two is rounded up to a whole minute. What's lifted out is carried off the ice.
+- The club's program refuses a day whose low is above its high, before it looks at any reading's range. The two may be equal.

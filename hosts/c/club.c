@@ -137,6 +137,11 @@ static bool run_day(avanto_Lake *lake, Schedule schedule, const char *line, int 
     return false;
   }
 
+  if (day.low > day.high) {
+    fprintf(stderr, "day %d: the low is above the high\n", number);
+    return false;
+  }
+
   const char *refused = pass_day(lake, day, schedule);
   if (refused) {
     fprintf(stderr, "day %d: the %s is out of range\n", number, refused);

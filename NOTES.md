@@ -1,14 +1,5 @@
 # Notes
 
-## Open questions
-SPEC.md is a short brief, so these were decided without the club.
-
-- **Are the pump's reach and the chopping rates right for this club?** They are plausible guesses, and haven't been compared with a real hole.
-- **Does the dock stop the current?** We assume that it stands on posts, so water passes under it. A solid pier should be drawn as part of the shoreline.
-- **Where is the swimming hole?** SPEC.md doesn't say who chooses it, so the C program supplies its outline along with the dock's.
-- **Is ice thinned if the pump has melted its lowest sheet, but crusts have made up for it?** Today it isn't, if it has as much solid ice and black ice as the rest of the lake. That can happen when the lake has next to no black ice: 10 mm of snow ice under 200 mm of snow can end up as a cover of 50 mm beside a lake of 210 mm. It still has the warning for untested ice. The alternative is to compare the lowest sheet, or the whole cover, as well.
-- **Are 25 cm squares fine enough for this shore?** The current can pass through a wall that's narrower than that, as if it weren't there. Draw such a wall at least 25 cm wide.
-
 ## Rules that must always hold
 1. A column's layers are in order: black ice at the bottom, then snow ice and slush by turns, and snow on top. Slush and snow always rest on ice.
 2. The layers' thicknesses are whole numbers, and add up to the column's total.
@@ -20,6 +11,9 @@ SPEC.md is a short brief, so these were decided without the club.
 8. No ice, slush or snow leaves a column unless heat has paid to melt it, or the volunteers have chopped it.
 
 ## Other rules
+- The C program supplies the hole's outline, along with the shoreline and the dock's.
+- The dock stands on posts, and water passes under it. A solid pier has to be drawn as part of the shoreline.
+- Squares are 25 cm wide, so a wall has to be drawn at least that wide to stop the current.
 - A square is land, dock or water according to its centre. So a spit narrower than 25 cm may be missed, and a point within 18 cm of the shore or the dock may be put on the wrong side.
 - The dock counts as land where it's outside the shoreline.
 - A hole or a dock is refused if two of its sides cross, which means that they pass through each other at a point that's an end of neither. Sides may touch or lie along each other, and a corner may be given twice.
@@ -33,8 +27,10 @@ SPEC.md is a short brief, so these were decided without the club.
 - A crust thinner than 1 cm floats up on a new flood. A thicker one stays, and gets a new layer of slush on it.
 - Heat from below, whether the pump's or the lake bed's, melts slush and snow at the same cost as heat from above. It leaves the last micrometre of ice under them, melts them from the bottom up, and only then melts that micrometre and carries on upward. It starts on them as soon as only that micrometre is left, even if it couldn't have melted the micrometre.
 - A square with that one micrometre isn't open water. It floods, freezes, is judged thinned and is chopped like any other.
+- Ice that has as much solid ice and as much black ice as the undisturbed lake isn't thinned, however it's layered. It keeps its warning.
 - The lake bed gives all the ice 2 W/m². So fully loaded ice keeps sinking a little, and may show a film of slush a few micrometres thick.
 - Each litre per second of the pump covers 20 m² before it sinks again. An aimed pump reaches three times as far ahead as behind.
 - The current starts and stops with the hour. Open water stores no heat, and the pump doesn't use up the warm bottom water.
 - Chopping takes one volunteer a minute for each square metre, and a minute for each 20 kg. Each of the two is rounded up to a whole minute. What's lifted out is carried off the ice.
+- The pump's reach and the chopping rates are guesses.
 - The club's program refuses a day whose low is above its high, before it looks at any reading's range. The two may be equal.

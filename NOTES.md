@@ -9,6 +9,9 @@
 6. Chopping clears the whole swimming hole and nothing else, and the work that's reported is what was cleared.
 7. An impossible entry is refused, and leaves the lake as it was.
 8. No ice, slush or snow leaves a column unless heat has paid to melt it, or the volunteers have chopped it.
+9. A plan comes true. If the forecast is right and the club follows it, every morning's work, opening and thinned ice are exactly as planned.
+10. No allowed choice of a day's pump hours beats the one that's planned.
+11. Asking for a plan never changes the lake.
 
 ## Other rules
 - The C program supplies the hole's outline, along with the shoreline and the dock's.
@@ -34,3 +37,12 @@
 - Chopping takes one volunteer a minute for each square metre, and a minute for each 20 kg. Each of the two is rounded up to a whole minute. What's lifted out is carried off the ice.
 - The pump's reach and the chopping rates are guesses.
 - The club's program refuses a day whose low is above its high, before it looks at any reading's range. The two may be equal.
+- A plan keeps the hours that are set on or off. Of a day's free hours, it pumps in none, or in all from one to the same or a later one.
+- The choices within the chopping limit compete, or if there's none, those with the fewest minutes. The cheapest wins, with a price below 0 counted as 0. Ties go to the fewest pumped hours, then the fewest minutes, then the latest start.
+- Each day is chosen by itself, from the lake that the day before leaves. So a plan never pumps today to save money tomorrow.
+- A day's cost is at the real prices, rounded up to a whole cent. The total adds up those rounded costs.
+- A bad request names its first problem: the power, the limit, the number of days, and then each day's length and its hours in turn. Within an hour, the order is air, wind, sun, precipitation, bottom water and price.
+- `club plan` shows the clock hour when the pump starts and the one when it stops, so `00-05` is five hours. Midnight is always `00`, as in `22-00`.
+- `club plan` takes its watts, minutes and prices as plain whole numbers, so `1000.0` is a bad price. Watts or minutes that are out of range get the usage message.
+- `club plan` checks a line's count of numbers, then that its prices are whole, then its low and high, and then the ranges.
+- `club plan` shows the total kWh exactly, with a third decimal if it needs one.

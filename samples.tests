@@ -1,5 +1,6 @@
 // Inputs that several modules' tests share.
 
+import ./forecast { ForecastDay, ForecastHour }
 import ./grid { Point }
 import ./site { Cover, Pump, Site }
 import ./weather { Hour }
@@ -20,6 +21,21 @@ pub fn pumping_at(air_celsius: F64) -> Hour { Hour { ..hour_at(air_celsius), is_
 
 pub fn snowing_at(air_celsius: F64) -> Hour {
   Hour { ..hour_at(air_celsius), precipitation_millimetres: 3.0 }
+}
+
+// A dark, dry day at -5 degrees and 10 cents a kWh, with the pump left to the plan.
+pub fn free_day(size: Size = 24) -> ForecastDay {
+  hour = ForecastHour {
+    air_celsius: -5.0,
+    wind_metres_per_second: 3.0,
+    sun_watts_per_square_metre: 0.0,
+    precipitation_millimetres: 0.0,
+    bottom_water_celsius: 3.0,
+    price: 1000,
+    pump: :free,
+  }
+
+  ForecastDay { hours: List.filled(size, hour) }
 }
 
 type Air = Int where -60 <= it <= 50

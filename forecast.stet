@@ -1,0 +1,73 @@
+// What the club gives when it asks for a plan, and what can be wrong with that.
+
+import ./weather { Hour, Reading }
+
+// The most power that a pump may take.
+export const max_pump_watts = 100_000
+
+// The highest limit on a morning's chopping, in minutes.
+export const max_chopping_limit = 100_000
+
+// The plan chooses whether the pump runs in an hour that's `free`.
+pub type PumpSetting = free | on | off
+
+// One hour of a forecast. Its five readings have the same ranges as an Hour's.
+pub data ForecastHour {
+  air_celsius: F64,
+  wind_metres_per_second: F64,
+  sun_watts_per_square_metre: F64,
+  precipitation_millimetres: F64,
+  bottom_water_celsius: F64,
+  // In hundredths of a cent per kWh, from -5,000 to 50,000.
+  price: Int,
+  pump: PumpSetting,
+}
+
+// From 1 to 48 hours, which end with a morning's chopping.
+pub data ForecastDay { hours: List<ForecastHour> }
+
+// Returns the hour as the lake takes it.
+pub fn ForecastHour.with_pump(self, is_pump_on: Bool) -> Hour {
+  Hour {
+    air_celsius: @air_celsius,
+    wind_metres_per_second: @wind_metres_per_second,
+    sun_watts_per_square_metre: @sun_watts_per_square_metre,
+    precipitation_millimetres: @precipitation_millimetres,
+    bottom_water_celsius: @bottom_water_celsius,
+    is_pump_on,
+  }
+}
+
+pub data BadDayLength { day: Int }
+pub data BadReading { day: Int, hour: Int, reading: Reading }
+pub data BadPrice { day: Int, hour: Int }
+
+// The first thing that's out of range in a request for a plan. Days and hours are counted from 0.
+pub type PlanProblem =
+  | bad_power
+  | bad_limit
+  | bad_day_count
+  | bad_day_length(BadDayLength)
+  | bad_reading(BadReading)
+  | bad_price(BadPrice)
+
+// Returns the first problem with a request for a plan.
+pub fn problem(watts: Int, limit: Int, days: [ForecastDay]) -> PlanProblem? {
+  if not 1 <= watts <= max_pump_watts { return :bad_power }
+  if not 0 <= limit <= max_chopping_limit { return :bad_limit }
+  if not 1 <= days.size <= 14 { return :bad_day_count }
+
+  for day, forecast in days {
+    if not 1 <= forecast.hours.size <= 48 { return :bad_day_length(BadDayLength { day }) }
+
+    for hour, entry in forecast.hours {
+      if entry.with_pump(false).bad_reading() is some(reading) {
+        return :bad_reading(BadReading { day, hour, reading })
+      }
+
+      if not -5000 <= entry.price <= 50_000 { return :bad_price(BadPrice { day, hour }) }
+    }
+  }
+
+  none
+}

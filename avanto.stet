@@ -1,11 +1,16 @@
 // Works out how a pump and volunteers keep a swimming hole open in a frozen lake.
 
+part plan
+
 import ./chopping { Chopping }
 import ./column { Column, Layer }
 import ./current
+import ./forecast { ForecastDay, ForecastHour, PlanProblem }
 import ./grid { Point, Square }
 import ./hazard { Hazard }
+import ./hole { Hole, HoleSquare }
 import ./outline { Outline }
+import ./schedule
 import ./site { Site, SiteProblem }
 import ./weather { Hour, Reading }
 

@@ -178,11 +178,78 @@ static uint64_t digest(const avanto_Lake *lake) {
   return mixed;
 }
 
+static avanto_ForecastHour forecast_hour(int64_t price, avanto_PumpSetting pump) {
+  return (avanto_ForecastHour){
+      .air_celsius = -5, .wind_metres_per_second = 3, .bottom_water_celsius = 3, .price = price, .pump = pump};
+}
+
+static void plan_comes_true(void) {
+  avanto_Lake lake = new_lake(club_site());
+  avanto_Lake_chop(&lake);
+  uint64_t before = digest(&lake);
+
+  avanto_ForecastHour hours[24];
+  for (int i = 0; i < 24; i++) hours[i] = forecast_hour(1000, avanto_PumpSetting_free);
+  hours[0].pump = avanto_PumpSetting_on;
+  hours[20].pump = hours[21].pump = avanto_PumpSetting_off;
+  avanto_ForecastDay days[] = {{{hours, 24, 0}}, {{hours, 12, 0}}};
+  avanto_PlanOrPlanProblem plan = avanto_Lake_plan(&lake, 750, 15, (avanto_ForecastDaySlice){days, 2});
+  CHECK(plan.kind == avanto_PlanOrPlanProblem_ok && plan.ok.days.size == 2);
+  CHECK(plan.ok.days.data[0].cents == 38 && plan.ok.days.data[0].work.minutes == 15);
+  CHECK(digest(&lake) == before);
+
+  for (size_t i = 0; i < plan.ok.days.size; i++) {
+    const avanto_DayPlan *day = &plan.ok.days.data[i];
+    avanto_HourSlice planned = {day->hours.data, day->hours.size};
+    CHECK(avanto_Lake_pass_hours(&lake, planned).kind == avanto_NothingOrBadHour_ok);
+
+    avanto_ThinnedSquareList thinned = avanto_Lake_thinned_ice(&lake);
+    CHECK(thinned.size == day->thinned_ice.size);
+    CHECK(memcmp(thinned.data, day->thinned_ice.data, thinned.size * sizeof *thinned.data) == 0);
+    avanto_drop_ThinnedSquareList(&thinned);
+    CHECK(avanto_Lake_chop(&lake).kilograms == day->work.kilograms);
+  }
+
+  avanto_drop_Plan(&plan.ok);
+  avanto_drop_Lake(&lake);
+}
+
+static void bad_forecast_is_refused(void) {
+  avanto_Lake lake = new_lake(club_site());
+  avanto_ForecastHour hours[4];
+  for (int i = 0; i < 4; i++) hours[i] = forecast_hour(i == 2 ? 50001 : 1000, avanto_PumpSetting_free);
+  avanto_ForecastDay days[] = {{{hours, 2, 0}}, {{hours, 4, 0}}};
+
+  hours[3].wind_metres_per_second = -1;
+  avanto_PlanOrPlanProblem plan = avanto_Lake_plan(&lake, 750, 15, (avanto_ForecastDaySlice){days, 2});
+  CHECK(plan.kind == avanto_PlanOrPlanProblem_failed && plan.failed.kind == avanto_PlanProblem_bad_price);
+  CHECK(plan.failed.bad_price.day == 1 && plan.failed.bad_price.hour == 2);
+
+  hours[2].wind_metres_per_second = -1;
+  plan = avanto_Lake_plan(&lake, 750, 15, (avanto_ForecastDaySlice){days, 2});
+  CHECK(plan.kind == avanto_PlanOrPlanProblem_failed && plan.failed.kind == avanto_PlanProblem_bad_reading);
+  avanto_BadReading bad = plan.failed.bad_reading;
+  CHECK(bad.day == 1 && bad.hour == 2 && bad.reading == avanto_Reading_wind);
+  avanto_drop_Lake(&lake);
+}
+
+static int64_t planned_cents(const avanto_Lake *lake) {
+  avanto_ForecastHour hours[6];
+  for (int i = 0; i < 6; i++) hours[i] = forecast_hour(1000 << i, avanto_PumpSetting_free);
+  avanto_ForecastDay day = {{hours, 6, 0}};
+  avanto_PlanOrPlanProblem plan = avanto_Lake_plan(lake, 750, 5, (avanto_ForecastDaySlice){&day, 1});
+  CHECK(plan.kind == avanto_PlanOrPlanProblem_ok && plan.ok.cents > 0);
+  int64_t cents = plan.ok.cents;
+  avanto_drop_Plan(&plan.ok);
+  return cents;
+}
+
 static void *compare_with_own_lake(void *shared) {
   avanto_Lake own = new_lake(club_site());
   pass(&own, 72, pumping);
   uint64_t expected = digest(&own);
   for (int i = 0; i < 100; i++) CHECK(digest(shared) == expected);
+  for (int i = 0; i < 10; i++) CHECK(planned_cents(shared) == planned_cents(&own) && digest(shared) == expected);
   avanto_drop_Lake(&own);
   return NULL;
 }
@@ -207,5 +274,7 @@ int main(void) {
   pump_thins_the_ice_near_it();
   pump_opens_a_round_hole();
   chopping_opens_the_hole();
+  plan_comes_true();
+  bad_forecast_is_refused();
   threads_read_one_lake_and_change_their_own();
 }

@@ -24,9 +24,10 @@ diff hosts/c/january.expected dist/january.out
 diff hosts/c/january.expected dist/january.out
 
 # Expects the club's program to refuse a line of weather, with this message.
+arguments='18 7'
 refuses() {
   status=0
-  printf '%b\n' "$1" | dist/club 18 7 > dist/refused.out 2> dist/refusal.out || status=$?
+  printf '%b\n' "$1" | dist/club $arguments > dist/refused.out 2> dist/refusal.out || status=$?
   test "$status" = 1
   test "$(cat dist/refusal.out)" = "$2"
 }
@@ -65,6 +66,66 @@ test "$(wc -l < dist/unread.out)" -eq 1
 status=0
 dist/club 18 7 < hosts/c/january.txt >&- 2> dist/refusal.out || status=$?
 test "$status $(cat dist/refusal.out)" = "1 couldn't write the report"
+
+# Prints a price as many times as it's told to.
+prices() { for _ in $(seq "$1"); do printf ' %s' "$2"; done; }
+
+# Prints each morning's minutes, pump hours, euros and mark, and then the totals.
+planned() {
+  printf '%b\n' "$3" | dist/club plan "$1" "$2" > dist/planned.out
+  awk '/^ *[0-9]/ { printf "%s %s %s%s; ", $5, $6, $7, $8 == "over" ? " over" : "" } /^Totals/' dist/planned.out
+}
+
+days="-6 -3 2 40 0 3.2 1000
+-9 -5 3 60 0 3.2$(prices 15 3000)$(prices 7 300)$(prices 2 3000)
+-2 2 4 20 1 2.9 1000"
+test "$(planned 750 25 "$days")" = \
+  '43 all 1.80 over; 25 00-05 0.12; 20 off 0.00; Totals: 29 hours, 21.75 kWh, 1.92 euros and 88 minutes.'
+
+# A bad day stops the report after the morning before, with no totals and no map.
+arguments='plan 750 25'
+weather='-6 -3 2 40 0 3.2'
+miscounted='expected six numbers, and then 1 or 24 prices'
+refuses "$days\n$weather 1000 1000" "day 4: $miscounted"
+head -n 4 dist/planned.out | diff - dist/refused.out
+
+for count in 0 2 23 25 1000; do refuses "$weather$(prices $count 1000)" "day 1: $miscounted"; done
+refuses '-6 -3 2 40 0' "day 1: $miscounted"
+refuses "$weather-150" "day 1: $miscounted"
+refuses '-3 -9 2 40 0 3.2 50001' 'day 1: the low is above the high'
+refuses '-6 -3 200 40 0 3.2 50001' 'day 1: the wind is out of range'
+for before in 0 23; do
+  for price in -5001 50001 4294968296 18446744073709552616 -18446744073709552616; do
+    refuses "$weather$(prices $before 1000) $price" 'day 1: the price is out of range'
+  done
+
+  for price in 10.5 1000.0 1,000 1e3 10-5 - nan cheap; do
+    refuses "$weather$(prices $before 1000) $price" "day 1: the price isn't a whole number"
+  done
+done
+
+# A cost may be below 0, a small pump's energy isn't rounded away, and the ranges include their ends.
+test "$(planned 750 0 "$weather\t-150 \r")" = \
+  '43 all -0.27 over; Totals: 24 hours, 18.00 kWh, -0.27 euros and 43 minutes.'
+test "$(planned 1 0 "$weather -5000")" = \
+  '43 all -0.01 over; Totals: 24 hours, 0.024 kWh, -0.01 euros and 43 minutes.'
+test "$(planned 100000 0 "$weather 50000")" = \
+  '43 all 12000.00 over; Totals: 24 hours, 2400.00 kWh, 12000.00 euros and 43 minutes.'
+
+# It takes more days than one plan can.
+yes -- "$weather 1000" | head -n 20 | dist/club plan 750 100000 > dist/planned.out
+test "$(grep -c ' off  *0.00 ' dist/planned.out)" = 20
+
+dist/club plan 750 25 < hosts/c/week.txt > dist/week.out
+diff hosts/c/week.expected dist/week.out
+
+for arguments in '' plan 'plan 750' 'plan 750 25 1' 'plans 750 25' '18 7 25' 'plan 0 25' 'plan 100001 25' \
+  'plan 750 -1' 'plan 750 100001' 'plan 7.5 25' 'plan 750 25m' 'plan 4294968046 25' 'plan 750 -'; do
+  status=0
+  dist/club $arguments < hosts/c/week.txt > dist/refused.out 2> dist/refusal.out || status=$?
+  test "$status $(head -c 6 dist/refusal.out)" = '2 usage:'
+  test ! -s dist/refused.out
+done
 
 compile largest
 dist/largest

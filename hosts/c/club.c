@@ -2,14 +2,21 @@
 // volunteers find at seven the next morning. The pump runs between two whole hours each day:
 //
 //     club 22 7 < january.txt
+//
+// Or each line ends with the day's prices, and it plans the hours for a pump of 750 W, so that there
+// are at most 25 minutes of chopping:
+//
+//     club plan 750 25 < week.txt
 
 #include "avanto.h"
+#include <ctype.h>
 #include <math.h>
 #include <stdio.h>
 #include <stdlib.h>
 #include <string.h>
 
 #define COUNT(array) (sizeof(array) / sizeof *(array))
+#define SPACES " \t\n\v\f\r"
 
 enum { MORNING = 7, HOURS_PER_DAY = 24 };
 
@@ -28,6 +35,16 @@ static const avanto_Site site = {
 
 typedef struct { int from, to; } Schedule;
 typedef struct { double low, high, wind, noon_sun, precipitation, bottom_water; } Day;
+typedef struct { long long pumped_hours, watt_hours, cents, minutes; } Totals;
+typedef struct { int64_t watts, limit; Totals totals; } Planner;
+
+static const char *const readings[] = {
+    [avanto_Reading_air] = "air temperature",
+    [avanto_Reading_wind] = "wind",
+    [avanto_Reading_sun] = "sunlight",
+    [avanto_Reading_precipitation] = "precipitation",
+    [avanto_Reading_bottom_water] = "bottom water temperature",
+};
 
 static bool is_pump_on(Schedule schedule, int clock) {
   if (schedule.from <= schedule.to) return schedule.from <= clock && clock < schedule.to;
@@ -50,21 +67,28 @@ static avanto_Hour hour_of(Day day, Schedule schedule, int clock) {
 
 // Returns NULL if the day passed, or else the name of the reading that was refused.
 static const char *pass_day(avanto_Lake *lake, Day day, Schedule schedule) {
-  static const char *const readings[] = {
-      [avanto_Reading_air] = "air temperature",
-      [avanto_Reading_wind] = "wind",
-      [avanto_Reading_sun] = "sunlight",
-      [avanto_Reading_precipitation] = "precipitation",
-      [avanto_Reading_bottom_water] = "bottom water temperature",
-  };
-
   avanto_Hour hours[HOURS_PER_DAY];
   for (int i = 0; i < HOURS_PER_DAY; i++) hours[i] = hour_of(day, schedule, (MORNING + i) % HOURS_PER_DAY);
   avanto_NothingOrBadHour passed = avanto_Lake_pass_hours(lake, (avanto_HourSlice){hours, HOURS_PER_DAY});
   return passed.kind == avanto_NothingOrBadHour_ok ? NULL : readings[passed.failed.reading];
 }
 
-static void print_morning(const avanto_Lake *lake, int number) {
+// Every hour is free, so the pumped hours are all in one run.
+static void print_plan(const avanto_DayPlan *plan) {
+  if (plan->pumped_hours == 0 || plan->pumped_hours == HOURS_PER_DAY) {
+    printf(" %5s", plan->pumped_hours ? "all" : "off");
+  } else {
+    int start = 0;
+    while (!plan->hours.data[start].is_pump_on) start++;
+    int end = start + (int)plan->pumped_hours;
+    printf(" %02d-%02d", (MORNING + start) % HOURS_PER_DAY, (MORNING + end) % HOURS_PER_DAY);
+  }
+
+  printf(" %8.2f  %4s ", plan->cents / 100.0, plan->is_over_limit ? "over" : "");
+}
+
+// `plan` is NULL if the pump is on a timer.
+static void print_morning(const avanto_Lake *lake, int number, const avanto_DayPlan *plan) {
   static const char *const materials[] = {
       [avanto_Material_black_ice] = "black ice",
       [avanto_Material_snow_ice] = "snow ice",
@@ -83,6 +107,7 @@ static void print_morning(const avanto_Lake *lake, int number) {
 
   avanto_Chopping work = avanto_Lake_chopping_work(lake);
   printf(" %8lld %8lld ", (long long)work.kilograms, (long long)work.minutes);
+  if (plan) print_plan(plan);
 
   avanto_Profile profile = avanto_Lake_undisturbed_profile(lake);
   for (size_t i = 0; i < profile.layers.size; i++) {
@@ -94,6 +119,12 @@ static void print_morning(const avanto_Lake *lake, int number) {
 
   puts(profile.layers.size ? "" : " open water");
   avanto_drop_Profile(&profile);
+}
+
+static void print_totals(Totals totals) {
+  int decimals = totals.watt_hours % 10 ? 3 : 2;
+  printf("\nTotals: %lld hours, %.*f kWh, %.2f euros and %lld minutes.\n", totals.pumped_hours, decimals,
+         totals.watt_hours / 1000.0, totals.cents / 100.0, totals.minutes);
 }
 
 static const char hazard_symbols[] = {
@@ -127,35 +158,121 @@ static bool read_clock(const char *text, int *clock) {
   return sscanf(text, "%2d%c", clock, &extra) == 1 && 0 <= *clock && *clock <= HOURS_PER_DAY;
 }
 
+static bool read_whole(const char *text, int64_t low, int64_t high, int64_t *number) {
+  char *end;
+  *number = strtoll(text, &end, 10);
+  return end != text && !*end && low <= *number && *number <= high;
+}
+
+// Returns the rest of the line, or NULL if it doesn't start with six numbers.
+static const char *read_weather(const char *line, Day *day) {
+  int size;
+  int count = sscanf(line, "%lf %lf %lf %lf %lf %lf%n", &day->low, &day->high, &day->wind, &day->noon_sun,
+                     &day->precipitation, &day->bottom_water, &size);
+  return count == 6 ? line + size : NULL;
+}
+
+// Reads the weather and a price for each hour. Returns NULL, or else what's wrong with the line.
+static const char *read_priced_day(const char *line, Day *day, int64_t prices[HOURS_PER_DAY]) {
+  const char *miscounted = "expected six numbers, and then 1 or 24 prices";
+  const char *rest = read_weather(line, day);
+  if (!rest || !isspace((unsigned char)*rest)) return miscounted;
+
+  int count = 0;
+  bool are_whole = true;
+  while (*(rest += strspn(rest, SPACES))) {
+    if (count == HOURS_PER_DAY) return miscounted;
+
+    char *end;
+    prices[count++] = strtoll(rest, &end, 10);
+    rest += strcspn(rest, SPACES);
+    if (end != rest) are_whole = false;
+  }
+
+  if (count != 1 && count != HOURS_PER_DAY) return miscounted;
+  for (int i = count; i < HOURS_PER_DAY; i++) prices[i] = prices[0];
+  return are_whole ? NULL : "the price isn't a whole number";
+}
+
+// These two say why a day is refused, and return false.
+static bool refuse(int number, const char *reason) {
+  fprintf(stderr, "day %d: %s\n", number, reason);
+  return false;
+}
+
+static bool refuse_range(int number, const char *name) {
+  fprintf(stderr, "day %d: the %s is out of range\n", number, name);
+  return false;
+}
+
 // Returns false if the line couldn't be used.
 static bool run_day(avanto_Lake *lake, Schedule schedule, const char *line, int number) {
   Day day;
-  char extra;
-  if (sscanf(line, "%lf %lf %lf %lf %lf %lf %c", &day.low, &day.high, &day.wind, &day.noon_sun,
-             &day.precipitation, &day.bottom_water, &extra) != 6) {
-    fprintf(stderr, "day %d: expected six numbers\n", number);
-    return false;
-  }
-
-  if (day.low > day.high) {
-    fprintf(stderr, "day %d: the low is above the high\n", number);
-    return false;
-  }
+  const char *rest = read_weather(line, &day);
+  if (!rest || rest[strspn(rest, SPACES)]) return refuse(number, "expected six numbers");
+  if (day.low > day.high) return refuse(number, "the low is above the high");
 
   const char *refused = pass_day(lake, day, schedule);
-  if (refused) {
-    fprintf(stderr, "day %d: the %s is out of range\n", number, refused);
-    return false;
-  }
+  if (refused) return refuse_range(number, refused);
 
-  print_morning(lake, number);
+  print_morning(lake, number, NULL);
   avanto_Lake_chop(lake);
   return true;
 }
 
-// Returns false if a day couldn't be read or used.
-static bool run_days(avanto_Lake *lake, Schedule schedule) {
-  puts("day  open m2  thinned m2  chop kg  minutes  undisturbed lake, from the bottom up, in cm");
+static avanto_PlanOrPlanProblem plan_day(const avanto_Lake *lake, const Planner *planner, Day day,
+                                         const int64_t prices[HOURS_PER_DAY]) {
+  avanto_ForecastHour hours[HOURS_PER_DAY];
+  for (int i = 0; i < HOURS_PER_DAY; i++) {
+    avanto_Hour weather = hour_of(day, (Schedule){0, 0}, (MORNING + i) % HOURS_PER_DAY);
+    hours[i] = (avanto_ForecastHour){
+        .air_celsius = weather.air_celsius,
+        .wind_metres_per_second = weather.wind_metres_per_second,
+        .sun_watts_per_square_metre = weather.sun_watts_per_square_metre,
+        .precipitation_millimetres = weather.precipitation_millimetres,
+        .bottom_water_celsius = weather.bottom_water_celsius,
+        .price = prices[i],
+        .pump = avanto_PumpSetting_free,
+    };
+  }
+
+  avanto_ForecastDay forecast = {.hours = {hours, HOURS_PER_DAY, 0}};
+  return avanto_Lake_plan(lake, planner->watts, planner->limit, (avanto_ForecastDaySlice){&forecast, 1});
+}
+
+// Plans a day and follows that plan. Returns false if the line couldn't be used.
+static bool run_planned_day(avanto_Lake *lake, Planner *planner, const char *line, int number) {
+  Day day;
+  int64_t prices[HOURS_PER_DAY];
+  const char *wrong = read_priced_day(line, &day, prices);
+  if (wrong) return refuse(number, wrong);
+  if (day.low > day.high) return refuse(number, "the low is above the high");
+
+  avanto_PlanOrPlanProblem plan = plan_day(lake, planner, day, prices);
+  if (plan.kind == avanto_PlanOrPlanProblem_failed) {
+    // The arguments have been checked, so only a reading or a price can be wrong.
+    bool is_reading = plan.failed.kind == avanto_PlanProblem_bad_reading;
+    return refuse_range(number, is_reading ? readings[plan.failed.bad_reading.reading] : "price");
+  }
+
+  // The lake never refuses a plan's hours.
+  const avanto_DayPlan *planned = &plan.ok.days.data[0];
+  avanto_Lake_pass_hours(lake, (avanto_HourSlice){planned->hours.data, planned->hours.size});
+  print_morning(lake, number, planned);
+  avanto_Lake_chop(lake);
+
+  planner->totals.pumped_hours += plan.ok.pumped_hours;
+  planner->totals.watt_hours += plan.ok.watt_hours;
+  planner->totals.cents += plan.ok.cents;
+  planner->totals.minutes += plan.ok.minutes;
+  avanto_drop_Plan(&plan.ok);
+  return true;
+}
+
+// Follows the schedule if `planner` is NULL. Returns false if a day couldn't be read or used.
+static bool run_days(avanto_Lake *lake, Schedule schedule, Planner *planner) {
+  printf("day  open m2  thinned m2  chop kg  minutes  %sundisturbed lake, from the bottom up, in cm\n",
+         planner ? " pump    euros        " : "");
 
   char *line = NULL;
   size_t capacity = 0;
@@ -163,22 +280,28 @@ static bool run_days(avanto_Lake *lake, Schedule schedule) {
   bool is_good = true;
   for (ssize_t size; is_good && (size = getline(&line, &capacity, stdin)) != -1;) {
     bool is_blank = strspn(line, " \t\r\n") == (size_t)size;
-    if (!is_blank && line[0] != '#') is_good = run_day(lake, schedule, line, number++);
+    if (is_blank || line[0] == '#') continue;
+
+    is_good = planner ? run_planned_day(lake, planner, line, number) : run_day(lake, schedule, line, number);
+    number++;
   }
 
   free(line);
-  if (is_good && !feof(stdin)) {
-    fprintf(stderr, "day %d: couldn't read the weather\n", number);
-    return false;
-  }
-
+  if (is_good && !feof(stdin)) return refuse(number, "couldn't read the weather");
   return is_good;
 }
 
 int main(int argc, char **argv) {
-  Schedule schedule;
-  if (argc != 3 || !read_clock(argv[1], &schedule.from) || !read_clock(argv[2], &schedule.to)) {
-    fputs("usage: club PUMP_ON_HOUR PUMP_OFF_HOUR < WEATHER, with hours from 0 to 24\n", stderr);
+  Schedule schedule = {0};
+  Planner planner = {0};
+  bool is_timed = argc == 3 && read_clock(argv[1], &schedule.from) && read_clock(argv[2], &schedule.to);
+  bool is_planned = argc == 4 && strcmp(argv[1], "plan") == 0 &&
+                    read_whole(argv[2], 1, avanto_max_pump_watts, &planner.watts) &&
+                    read_whole(argv[3], 0, avanto_max_chopping_limit, &planner.limit);
+  if (!is_timed && !is_planned) {
+    fputs("usage: club PUMP_ON_HOUR PUMP_OFF_HOUR < WEATHER, with hours from 0 to 24\n"
+          "       club plan WATTS MINUTES < WEATHER_AND_PRICES, with 1 to 100000 watts and 0 to 100000 minutes\n",
+          stderr);
     return 2;
   }
 
@@ -189,7 +312,8 @@ int main(int argc, char **argv) {
     return 1;
   }
 
-  bool is_done = run_days(&made.ok, schedule);
+  bool is_done = run_days(&made.ok, schedule, is_planned ? &planner : NULL);
+  if (is_done && is_planned) print_totals(planner.totals);
   if (is_done) print_map(&made.ok);
   avanto_drop_Lake(&made.ok);
   if (fflush(stdout) != 0 || ferror(stdout)) {

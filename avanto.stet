@@ -8,14 +8,12 @@ import ./current
 import ./forecast { ForecastDay, ForecastHour, PlanProblem }
 import ./grid { Point, Square }
 import ./hazard { Hazard }
-import ./hole { Hole, HoleSquare }
+import ./hole { Hole }
 import ./outline { Outline }
+import ./patch { Patch }
 import ./schedule
 import ./site { Site, SiteProblem }
 import ./weather { Hour, Reading }
-
-// A square that the pump's current or the volunteers can reach.
-type Patch { column: Column, pump_warmth: F64 = 0.0, is_in_hole: Bool = false }
 
 // The lake's ice, as of the last hour that it was given.
 pub type Lake {
@@ -119,7 +117,7 @@ export fn Lake.pass_hours(edit self, hours: [Hour]) fails BadHour {
 
   for hour in hours {
     hour.act_on(edit @undisturbed, 0.0)
-    for _, edit patch in @patches { hour.act_on(edit patch.column, patch.pump_warmth) }
+    for _, edit patch in @patches { patch.pass(hour) }
   }
 }
 

@@ -2,21 +2,19 @@
 // the rest of the lake has no bearing on the chopping.
 
 import ./chopping
-import ./column { Column }
+import ./patch { Patch }
 import ./weather { Hour }
 
-pub data HoleSquare { column: Column, pump_warmth: F64 }
+pub type Hole { patches: List<Patch> }
 
-pub type Hole { squares: List<HoleSquare> }
-
-pub fn Hole.new(squares: [HoleSquare]) -> Hole { Hole { squares } }
+pub fn Hole.new(patches: [Patch]) -> Hole { Hole { patches } }
 
 // Takes the hole through an hour whose readings are all in range.
 pub fn Hole.pass(edit self, hour: Hour) {
-  for edit square in @squares { hour.act_on(edit square.column, square.pump_warmth) }
+  for edit patch in @patches { patch.pass(hour) }
 }
 
 // Returns how long it would take to chop the hole now.
 pub fn Hole.minutes(self) -> Int {
-  chopping.work_for(@squares.map(square => square.column)).minutes
+  chopping.work_for(@patches.map(patch => patch.column)).minutes
 }

@@ -46,7 +46,8 @@ const price_units_per_cent = 100_000
 
 // Plans a day, and takes the lake through it and its chopping by the calls that the club will make.
 fn Lake.follow_best_hours(edit self, watts: Int, limit: Int, day: [ForecastHour]) -> DayPlan {
-  hours = schedule.best_hours(@hole(), day, limit)
+  trial = Hole.new(@patches.values().filter(patch => patch.is_in_hole))
+  hours = schedule.best_hours(trial, day, limit)
   @pass_hours(hours) catch _ { panic("the forecast has been checked") }
 
   var price = 0
@@ -68,12 +69,4 @@ fn Lake.follow_best_hours(edit self, watts: Int, limit: Int, day: [ForecastHour]
     opening,
     thinned_ice,
   }
-}
-
-fn Lake.hole(self) -> Hole {
-  patches = @patches.values().filter(patch => patch.is_in_hole)
-  Hole.new(patches.map(patch => HoleSquare {
-    column: patch.column,
-    pump_warmth: patch.pump_warmth,
-  }))
 }

@@ -1,13 +1,13 @@
 import ./column { Column }
 import ./forecast { ForecastDay }
-import ./hole { HoleSquare }
+import ./patch { Patch }
 import ./samples { free_day }
 
 // Plans for a square metre of open water, where the pump can melt a day's ice in an hour. So
 // there's nothing to chop just if it runs in the last hour.
 fn pumped(day: ForecastDay, limit: Int) -> Text {
-  square = HoleSquare { column: Column.open_water(), pump_warmth: 1000.0 }
-  hours = best_hours(Hole.new(List.filled(16, square)), day.hours, limit)
+  patch = Patch { column: Column.open_water(), pump_warmth: 1000.0, is_in_hole: true }
+  hours = best_hours(Hole.new(List.filled(16, patch)), day.hours, limit)
   hours.map(hour => if hour.is_pump_on { "#" } else { "." }).join("")
 }
 

@@ -42,12 +42,17 @@ pub fn work_for(columns: [Column]) -> Chopping {
   claim (result.minutes > 0) == columns.any(column => not column.is_open())
 
   covered = columns.count(column => not column.is_open())
-  kilograms = columns.sum(column => column.weight()).ceil_div(weight_per_kilogram)
+  weight = columns.sum(column => column.weight())
   Chopping {
     square_metres: F64(covered) * grid.square_area,
     thickest_ice: columns.map(column => column.ice()).max() else 0,
-    kilograms,
-    minutes: covered.ceil_div(squares_skimmed_per_minute)
-      + kilograms.ceil_div(kilograms_lifted_per_minute),
+    kilograms: weight.ceil_div(weight_per_kilogram),
+    minutes: minutes_for(covered, weight),
   }
+}
+
+// Returns how long it takes to clear some covered squares, given the sum of their columns' weights.
+pub fn minutes_for(covered: Int, weight: Int) -> Int {
+  covered.ceil_div(squares_skimmed_per_minute)
+    + weight.ceil_div(weight_per_kilogram).ceil_div(kilograms_lifted_per_minute)
 }

@@ -17,8 +17,8 @@ fn Run.is_pump_on(self, at: Int, hour: ForecastHour) -> Bool {
   }
 }
 
-fn Run.hours(self, day: [ForecastHour]) -> List<Hour> {
-  List.filled_by(day.size, at => day[at].with_pump(@is_pump_on(at, day[at])))
+fn Run.hour(self, day: [ForecastHour], at: Int) -> Hour {
+  day[at].with_pump(@is_pump_on(at, day[at]))
 }
 
 // A run, and what it's judged by. `price` is the sum for the pumped hours, with none below 0.
@@ -41,24 +41,39 @@ fn Choice.rank(self, limit: Int) -> (Int, Int, Int, Int, Int) {
   (max(@minutes, limit), @price, @pumped_hours, @minutes, -@run.start)
 }
 
-fn minutes_after(take hole: Hole, hours: [Hour]) -> Int {
-  for hour in hours { hole.pass(hour) }
-  hole.minutes()
-}
-
 // Returns the day's hours, with the pump on as the best choice has it. `limit` is the most minutes
 // that the club wants to chop. The forecast can't have a problem.
 pub fn best_hours(hole: Hole, day: [ForecastHour], limit: Int) -> List<Hour> {
-  var best = Choice.new(day, no_run, minutes_after(hole, no_run.hours(day)))
-  for start in 0..day.size {
-    for last in start..day.size {
-      if day[start].pump is not :free or day[last].pump is not :free { continue }
+  run = best_choice(hole, day, limit).run
+  List.filled_by(day.size, at => run.hour(day, at))
+}
 
-      run = Run { start, end: last + 1 }
-      choice = Choice.new(day, run, minutes_after(copy hole, run.hours(day)))
-      if choice.rank(limit) < best.rank(limit) { best = choice }
-    }
+// Tries every run, since more pumping needn't mean less chopping. Runs share the hours that they
+// begin with, so those are only worked out once.
+fn best_choice(hole: Hole, day: [ForecastHour], limit: Int) -> Choice {
+  var best = finish_day(hole, day, no_run), waiting = copy hole
+  for start in 0..day.size {
+    if day[start].pump is :free { try_runs_from(start, copy waiting, day, limit, edit best) }
+    waiting.pass(no_run.hour(day, start))
   }
 
-  best.run.hours(day)
+  best
+}
+
+// The hole is as it would be when these runs start.
+fn try_runs_from(start: Int, take hole: Hole, day: [ForecastHour], limit: Int, edit best: Choice) {
+  for last in start..day.size {
+    run = Run { start, end: last + 1 }
+    hole.pass(run.hour(day, last))
+    if day[last].pump is not :free { continue }
+
+    choice = finish_day(copy hole, day, run)
+    if choice.rank(limit) < best.rank(limit) { best = choice }
+  }
+}
+
+// The hole is as it would be when the run ends.
+fn finish_day(take hole: Hole, day: [ForecastHour], run: Run) -> Choice {
+  for at in run.end..day.size { hole.pass(run.hour(day, at)) }
+  Choice.new(day, run, hole.minutes())
 }

@@ -49,6 +49,40 @@ static void largest_site_in_the_wildest_weather(void) {
   avanto_drop_Lake(&made.ok);
 }
 
+// Plans days of free hours for the largest pump at the highest price, and then follows the plan.
+static void plan_and_follow(avanto_Site site, size_t day_count, size_t hour_count) {
+  site.first_cover.black_ice = 100000;
+  avanto_LakeOrSiteProblem made = avanto_Lake_new(&site);
+  CHECK(made.kind == avanto_LakeOrSiteProblem_ok);
+
+  avanto_ForecastHour hours[48];
+  avanto_ForecastDay days[14];
+  for (int i = 0; i < 48; i++) hours[i] = (avanto_ForecastHour){-5, 3, 0, 0, 3, 50000, avanto_PumpSetting_free};
+  for (int i = 0; i < 14; i++) days[i] = (avanto_ForecastDay){{hours, hour_count, 0}};
+  avanto_PlanOrPlanProblem plan =
+      avanto_Lake_plan(&made.ok, avanto_max_pump_watts, 0, (avanto_ForecastDaySlice){days, day_count});
+  CHECK(plan.kind == avanto_PlanOrPlanProblem_ok && plan.ok.days.size == day_count);
+  CHECK(plan.ok.pumped_hours > 0 && plan.ok.cents == plan.ok.pumped_hours * 100 * 500);
+
+  for (size_t i = 0; i < day_count; i++) {
+    const avanto_DayPlan *day = &plan.ok.days.data[i];
+    pass_hours(&made.ok, day->hours.data, day->hours.size);
+    CHECK(avanto_Lake_chop(&made.ok).kilograms == day->work.kilograms);
+  }
+
+  avanto_drop_Plan(&plan.ok);
+  avanto_drop_Lake(&made.ok);
+}
+
+// With the pump in the middle, nearly all of the hole depends on its hours.
+static void largest_plans(void) {
+  avanto_Site site = site_at((avanto_Point){0, 0}, avanto_max_hole_span, 500);
+  site.pump.position = (avanto_Point){50, 50};
+  site.pump.heading_degrees.is_some = false;
+  plan_and_follow(site, 1, 48);
+  plan_and_follow(site_at((avanto_Point){0, 0}, 4, 25), 14, 48);
+}
+
 // Trying every pair of this dock's sides for a crossing would take minutes.
 static void dock_with_many_corners(void) {
   enum { CORNERS = 400000 };
@@ -102,6 +136,7 @@ static void whole_winter(void) {
 
 int main(void) {
   largest_site_in_the_wildest_weather();
+  largest_plans();
   dock_with_many_corners();
   whole_winter();
 }

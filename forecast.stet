@@ -51,8 +51,54 @@ pub type PlanProblem =
   | bad_reading(BadReading)
   | bad_price(BadPrice)
 
+spec fn ForecastHour.is_possible(self) -> Bool {
+  @with_pump(false).is_possible() and -5000 <= @price <= 50_000
+}
+
+spec fn ForecastDay.is_possible(self) -> Bool {
+  1 <= @hours.size <= 48 and every hour in @hours { hour.is_possible() }
+}
+
+pub spec fn is_possible(watts: Int, limit: Int, days: [ForecastDay]) -> Bool {
+  1 <= watts <= 100_000
+    and 0 <= limit <= 100_000
+    and 1 <= days.size <= 14
+    and every day in days { day.is_possible() }
+}
+
+// Says whether a request has this problem, and none that's looked for before it.
+pub spec fn PlanProblem.is_first_in(self, watts: Int, limit: Int, days: [ForecastDay]) -> Bool {
+  if not 1 <= watts <= 100_000 { return self is :bad_power }
+  if not 0 <= limit <= 100_000 { return self is :bad_limit }
+  if not 1 <= days.size <= 14 { return self is :bad_day_count }
+
+  match self {
+    :bad_power | :bad_limit | :bad_day_count => false
+    :bad_day_length(bad) =>
+      is_good_before_day(days, bad.day) and not 1 <= days[bad.day].hours.size <= 48
+    :bad_reading(bad) => is_good_before_hour(days, bad.day, bad.hour)
+      and not days[bad.day].hours[bad.hour].with_pump(false).is_in_range(bad.reading)
+    :bad_price(bad) => is_good_before_hour(days, bad.day, bad.hour)
+      and days[bad.day].hours[bad.hour].with_pump(false).is_possible()
+      and not days[bad.day].hours[bad.hour].is_possible()
+  }
+}
+
+spec fn is_good_before_day(days: [ForecastDay], day: Int) -> Bool {
+  0 <= day < days.size and every earlier in days[..day] { earlier.is_possible() }
+}
+
+spec fn is_good_before_hour(days: [ForecastDay], day: Int, hour: Int) -> Bool {
+  is_good_before_day(days, day)
+    and 0 <= hour < days[day].hours.size <= 48
+    and every earlier in days[day].hours[..hour] { earlier.is_possible() }
+}
+
 // Returns the first problem with a request for a plan.
 pub fn problem(watts: Int, limit: Int, days: [ForecastDay]) -> PlanProblem? {
+  claim (result is none) == is_possible(watts, limit, days)
+  claim if result is some(found) { found.is_first_in(watts, limit, days) }
+
   if not 1 <= watts <= max_pump_watts { return :bad_power }
   if not 0 <= limit <= max_chopping_limit { return :bad_limit }
   if not 1 <= days.size <= 14 { return :bad_day_count }

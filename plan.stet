@@ -25,6 +25,10 @@ pub data Plan { days: List<DayPlan>, pumped_hours: Int, watt_hours: Int, cents: 
 // which it doesn't change. The pump takes from 1 to 100,000 `watts`. `limit` is the most minutes
 // that the club wants to chop on a morning, from 0 to 100,000.
 export fn Lake.plan(self, watts: Int, limit: Int, days: [ForecastDay]) -> Plan fails PlanProblem {
+  // Rule 7. Just the impossible requests are refused, each for its first problem.
+  claim succeeds == forecast.is_possible(watts, limit, days)
+  claim if fails PlanProblem(problem) { problem.is_first_in(watts, limit, days) }
+
   if forecast.problem(watts, limit, days) is some(problem) { fail problem }
 
   var lake = copy self, planned = List<DayPlan>()

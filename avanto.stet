@@ -10,7 +10,7 @@ import ./grid { Point, Square }
 import ./hazard { Hazard }
 import ./hole { Hole }
 import ./outline { Outline }
-import ./patch { Patch }
+import ./patch { Patch, patches_after }
 import ./schedule
 import ./site { Site, SiteProblem }
 import ./weather { Hour, Reading }
@@ -111,15 +111,42 @@ export fn Lake.pass_hours(edit self, hours: [Hour]) fails BadHour {
       and identical(after.pump_warmth, before.pump_warmth)
   }
 
+  // Each square of the hole gets every hour, in order, just as a plan expects.
+  claim if succeeds {
+    identical(@hole_patches(), patches_after(old @hole_patches(), hours))
+  }
+
   for at, hour in hours {
     if hour.bad_reading() is some(reading) { fail BadHour { hour: at, reading } }
   }
 
-  for hour in hours {
+  for at, hour in hours {
+    invariant identical(@hole_patches(), patches_after(old @hole_patches(), hours[..at]))
+
     hour.act_on(edit @undisturbed, 0.0)
+    spec before = @patches.values()
     for _, edit patch in @patches { patch.pass(hour) }
+    proof hole_gets_the_hour(before, @patches.values(), hour)
   }
 }
+
+proof fn hole_gets_the_hour(before: [Patch], after: [Patch], hour: Hour) {
+  require after.size == before.size
+  require every at, patch in before {
+    identical(after[at], patch.after(hour)) and after[at].is_in_hole == patch.is_in_hole
+  }
+
+  claim identical(
+    after.filter(patch => patch.is_in_hole),
+    before.filter(patch => patch.is_in_hole).map(patch => patch.after(hour)),
+  )
+
+  if before.size > 0 {
+    hole_gets_the_hour(before[..before.size - 1], after[..after.size - 1], hour)
+  }
+}
+
+spec fn Lake.hole_patches(self) -> [Patch] { @patches.values().filter(patch => patch.is_in_hole) }
 
 spec fn Lake.hole_columns(self) -> [Column] {
   @patches.values().filter(patch => patch.is_in_hole).map(patch => patch.column)

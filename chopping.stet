@@ -34,6 +34,11 @@ pub spec fn Chopping.is_work_for(self, columns: [Column]) -> Bool {
     and @minutes == covered.ceil_div(16) + @kilograms.ceil_div(20)
 }
 
+pub spec fn exact_minutes(columns: [Column]) -> Int {
+  columns.count(column => not column.is_open()).ceil_div(16)
+    + columns.sum(column => column.exact_weight()).ceil_div(16_000_000).ceil_div(20)
+}
+
 // Returns the work of clearing one square for each of these columns.
 pub fn work_for(columns: [Column]) -> Chopping {
   claim result.is_work_for(columns)

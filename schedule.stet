@@ -1,7 +1,10 @@
 // Chooses the hours in which the pump runs on one day.
 
+part schedule_rules
+
 import ./forecast { ForecastHour }
 import ./hole { Hole }
+import ./patch { Patch, minutes_to_chop, patches_after }
 import ./weather { Hour }
 
 // The pump runs in the free hours from `start` up to, but not including, `end`.
@@ -25,8 +28,15 @@ fn Run.hour(self, day: [ForecastHour], at: Int) -> Hour {
 data Choice { run: Run, price: Int, pumped_hours: Int, minutes: Int }
 
 fn Choice.new(day: [ForecastHour], run: Run, minutes: Int) -> Choice {
+  claim result.run == run and result.minutes == minutes
+  claim result.price == range_list(0, day.size).sum(at => run.price_in(day, at))
+  claim result.pumped_hours == range_list(0, day.size).count(at => run.pumps_in(day, at))
+
   var price = 0, pumped_hours = 0
   for at, hour in day {
+    invariant price == range_list(0, at).sum(done => run.price_in(day, done))
+    invariant pumped_hours == range_list(0, at).count(done => run.pumps_in(day, done))
+
     if run.is_pump_on(at, hour) {
       price += max(hour.price, 0)
       pumped_hours += 1
@@ -34,6 +44,12 @@ fn Choice.new(day: [ForecastHour], run: Run, minutes: Int) -> Choice {
   }
 
   Choice { run, price, pumped_hours, minutes }
+}
+
+spec fn Choice.is_true(self, hole: [Patch], day: [ForecastHour]) -> Bool {
+  @run.is_allowed(day)
+    and @run.score(hole, day)
+      == Score { minutes: @minutes, price: @price, pumped_hours: @pumped_hours, start: @run.start }
 }
 
 // The lowest rank wins. All the choices that are within the limit tie on its first part.
@@ -44,6 +60,8 @@ fn Choice.rank(self, limit: Int) -> (Int, Int, Int, Int, Int) {
 // Returns the day's hours, with the pump on as the best choice has it. `limit` is the most minutes
 // that the club wants to chop. The forecast can't have a problem.
 pub fn best_hours(hole: Hole, day: [ForecastHour], limit: Int) -> List<Hour> {
+  claim are_best(result, hole.patches(), day, limit)
+
   run = best_choice(hole, day, limit).run
   List.filled_by(day.size, at => run.hour(day, at))
 }
@@ -51,29 +69,91 @@ pub fn best_hours(hole: Hole, day: [ForecastHour], limit: Int) -> List<Hour> {
 // Tries every run, since more pumping needn't mean less chopping. Runs share the hours that they
 // begin with, so those are only worked out once.
 fn best_choice(hole: Hole, day: [ForecastHour], limit: Int) -> Choice {
-  var best = finish_day(hole, day, no_run), waiting = copy hole
+  spec first = hole.patches()
+
+  claim result.run.is_best(first, day, limit)
+
+  var best = finish_day(hole, day, no_run, proof_only(first)), waiting = copy hole
   for start in 0..day.size {
-    if day[start].pump is :free { try_runs_from(start, copy waiting, day, limit, edit best) }
+    invariant identical(waiting.patches(), patches_after(first, no_run.hours(day)[..start]))
+    invariant best.is_best_before(start, start, first, day, limit)
+
+    if day[start].pump is :free {
+      try_runs_from(start, copy waiting, day, limit, edit best, proof_only(first))
+    }
+
     waiting.pass(no_run.hour(day, start))
   }
 
   best
 }
 
-// The hole is as it would be when these runs start.
-fn try_runs_from(start: Int, take hole: Hole, day: [ForecastHour], limit: Int, edit best: Choice) {
+// Says whether a choice is the best of those that are tried before the run from `start` to `last`.
+spec fn Choice.is_best_before(
+  self,
+  start: Int,
+  last: Int,
+  hole: [Patch],
+  day: [ForecastHour],
+  limit: Int,
+) -> Bool {
+  @is_true(hole, day) and every other: Run {
+    if other == no_run or other.start < start or (other.start == start and other.end <= last) {
+      not (other.is_allowed(day) and other.score(hole, day).beats(@run.score(hole, day), limit))
+    }
+  }
+}
+
+// The hole is as it would be when these runs start, and `first` is what it began the day with.
+fn try_runs_from(
+  start: Int,
+  take hole: Hole,
+  day: [ForecastHour],
+  limit: Int,
+  edit best: Choice,
+  first: ProofOnly<List<Patch>>,
+) {
+  proved require 0 <= start < day.size and day[start].pump is :free
+  proved require identical(hole.patches(), patches_after(first, no_run.hours(day)[..start]))
+  proved require best.is_best_before(start, start, first, day, limit)
+
+  claim best.is_best_before(start, day.size, first, day, limit)
+
+  prove identical(no_run.hours(day), Run { start, end: start }.hours(day))
   for last in start..day.size {
+    invariant identical(
+      hole.patches(),
+      patches_after(first, Run { start, end: last }.hours(day)[..last]),
+    )
+    invariant best.is_best_before(start, last, first, day, limit)
+
     run = Run { start, end: last + 1 }
+    prove identical(run.hours(day)[..last], Run { start, end: last }.hours(day)[..last])
     hole.pass(run.hour(day, last))
     if day[last].pump is not :free { continue }
 
-    choice = finish_day(copy hole, day, run)
+    choice = finish_day(copy hole, day, run, first)
     if choice.rank(limit) < best.rank(limit) { best = choice }
   }
 }
 
 // The hole is as it would be when the run ends.
-fn finish_day(take hole: Hole, day: [ForecastHour], run: Run) -> Choice {
-  for at in run.end..day.size { hole.pass(run.hour(day, at)) }
+fn finish_day(
+  take hole: Hole,
+  day: [ForecastHour],
+  run: Run,
+  first: ProofOnly<List<Patch>>,
+) -> Choice {
+  proved require run.is_allowed(day)
+  proved require identical(hole.patches(), patches_after(first, run.hours(day)[..run.end]))
+
+  claim result.run == run and result.is_true(first, day)
+
+  for at in run.end..day.size {
+    invariant identical(hole.patches(), patches_after(first, run.hours(day)[..at]))
+
+    hole.pass(run.hour(day, at))
+  }
+
   Choice.new(day, run, hole.minutes())
 }

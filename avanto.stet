@@ -1,6 +1,6 @@
 // Works out how a pump and volunteers keep a swimming hole open in a frozen lake.
 
-part plan
+part plan, plan_rules
 
 import ./chopping { Chopping }
 import ./column { Column, Layer }
@@ -10,7 +10,7 @@ import ./grid { Point, Square }
 import ./hazard { Hazard }
 import ./hole { Hole }
 import ./outline { Outline }
-import ./patch { Patch, patches_after }
+import ./patch { Patch, minutes_to_chop, patches_after }
 import ./schedule
 import ./site { Site, SiteProblem }
 import ./weather { Hour, Reading }
@@ -155,6 +155,7 @@ spec fn Lake.hole_columns(self) -> [Column] {
 // Returns the work that it would take to clear the swimming hole now.
 export fn Lake.chopping_work(self) -> Chopping {
   claim result.is_work_for(@hole_columns())
+  claim result.minutes == minutes_to_chop(@hole_patches())
   claim (result.minutes > 0)
     == any _, patch in @patches { patch.is_in_hole and not patch.column.is_open() }
 

@@ -29,10 +29,31 @@ export fn Lake.plan(self, watts: Int, limit: Int, days: [ForecastDay]) -> Plan f
   claim succeeds == forecast.is_possible(watts, limit, days)
   claim if fails PlanProblem(problem) { problem.is_first_in(watts, limit, days) }
 
+  // Rules 9 and 10. Each day's plan is right for the lake that following the earlier ones leaves.
+  claim if succeeds {
+    result.days.size == days.size and @is_planned_by(result.days, watts, limit, days)
+  }
+
+  // The pump never runs while people swim, and never stops when the club has said that it must run.
+  claim if succeeds {
+    every at, day in days { result.days[at].keeps_settings(day.hours) }
+  }
+
+  claim if succeeds {
+    result.pumped_hours == result.days.sum(day => day.pumped_hours)
+      and result.watt_hours == result.days.sum(day => day.watt_hours)
+      and result.cents == result.days.sum(day => day.cents)
+      and result.minutes == result.days.sum(day => day.work.minutes)
+  }
+
   if forecast.problem(watts, limit, days) is some(problem) { fail problem }
 
   var lake = copy self, planned = List<DayPlan>()
-  for day in days {
+  for at, day in days {
+    invariant planned.size == at and @is_planned_by(planned, watts, limit, days)
+    invariant @after_days(planned) is some(followed) and identical(followed, lake)
+    invariant every done in 0..at { planned[done].keeps_settings(days[done].hours) }
+
     planned.push(lake.follow_best_hours(watts, limit, day.hours))
   }
 
@@ -50,12 +71,17 @@ const price_units_per_cent = 100_000
 
 // Plans a day, and takes the lake through it and its chopping by the calls that the club will make.
 fn Lake.follow_best_hours(edit self, watts: Int, limit: Int, day: [ForecastHour]) -> DayPlan {
+  claim result.is_right_for(old self, watts, limit, day) and result.keeps_settings(day)
+  claim (old self).after_day(result.hours) is some(morning) and identical(morning.lake, self)
+
   trial = Hole.new(@patches.values().filter(patch => patch.is_in_hole))
   hours = schedule.best_hours(trial, day, limit)
   @pass_hours(hours) catch _ { panic("the forecast has been checked") }
 
   var price = 0
   for at, hour in hours {
+    invariant price == price_of_first(at, hours, day)
+
     if hour.is_pump_on { price += day[at].price }
   }
 

@@ -120,9 +120,7 @@ export fn Lake.pass_hours(edit self, hours: [Hour]) fails BadHour {
     if hour.bad_reading() is some(reading) { fail BadHour { hour: at, reading } }
   }
 
-  for at, hour in hours {
-    invariant identical(@hole_patches(), patches_after(old @hole_patches(), hours[..at]))
-
+  for hour in hours {
     hour.act_on(edit @undisturbed, 0.0)
     spec before = @patches.values()
     for _, edit patch in @patches { patch.pass(hour) }

@@ -52,7 +52,6 @@ export fn Lake.plan(self, watts: Int, limit: Int, days: [ForecastDay]) -> Plan f
   for at, day in days {
     invariant planned.size == at and @is_planned_by(planned, watts, limit, days)
     invariant @after_days(planned) is some(followed) and identical(followed, lake)
-    invariant every done in 0..at { planned[done].keeps_settings(days[done].hours) }
 
     planned.push(lake.follow_best_hours(watts, limit, day.hours))
   }

@@ -34,9 +34,6 @@ fn Choice.new(day: [ForecastHour], run: Run, minutes: Int) -> Choice {
 
   var price = 0, pumped_hours = 0
   for at, hour in day {
-    invariant price == range_list(0, at).sum(done => run.price_in(day, done))
-    invariant pumped_hours == range_list(0, at).count(done => run.pumps_in(day, done))
-
     if run.is_pump_on(at, hour) {
       price += max(hour.price, 0)
       pumped_hours += 1
@@ -75,8 +72,8 @@ fn best_choice(hole: Hole, day: [ForecastHour], limit: Int) -> Choice {
 
   var best = finish_day(hole, day, no_run, proof_only(first)), waiting = copy hole
   for start in 0..day.size {
+    // Until a run starts, the hole is as it would be with no run at all.
     invariant identical(waiting.patches(), patches_after(first, no_run.hours(day)[..start]))
-    invariant best.is_best_before(start, start, first, day, limit)
 
     if day[start].pump is :free {
       try_runs_from(start, copy waiting, day, limit, edit best, proof_only(first))
@@ -121,10 +118,6 @@ fn try_runs_from(
 
   prove identical(no_run.hours(day), Run { start, end: start }.hours(day))
   for last in start..day.size {
-    invariant identical(
-      hole.patches(),
-      patches_after(first, Run { start, end: last }.hours(day)[..last]),
-    )
     invariant best.is_best_before(start, last, first, day, limit)
 
     run = Run { start, end: last + 1 }

@@ -7,7 +7,7 @@ import ./weather { Hour }
 pub data Patch { column: Column, pump_warmth: F64 = 0.0, is_in_hole: Bool = false }
 
 // Takes the patch through an hour whose readings are all in range.
-pub fn Patch.pass(edit self, hour: Hour) { hour.act_on(edit @column, @pump_warmth) }
+pub inline fn Patch.pass(edit self, hour: Hour) { hour.act_on(edit @column, @pump_warmth) }
 
 // The same for claims, which can't edit. To a proof, it's none if `pass` doesn't return.
 fn Patch.passed(take self, hour: Hour) -> Patch? {

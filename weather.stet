@@ -71,7 +71,9 @@ table share_of_sun_absorbed(surface: Material?) -> F64 {
 
 // Takes a column through an hour whose readings are all in range. While the pump is on, it brings
 // the column `pump_warmth` watts per square metre for each degree of the bottom water.
-pub fn Hour.act_on(self, edit column: Column, pump_warmth: F64) {
+//
+// This and `freeze_slush` are inlined because `pass_hours` takes 15% longer otherwise.
+pub inline fn Hour.act_on(self, edit column: Column, pump_warmth: F64) {
   // Rule 3. If the hour has made slush, then the load holds all that's below the snow under water.
   claim if column.exact_slush() > (old column).exact_slush() {
     column.depth_of_snow_under_water() >= 0
@@ -146,7 +148,7 @@ fn Damping.net_cold(self, frost: F64, warmth: F64) -> Int {
 
 // Freezes the layers of slush from the top down, and returns the frost that's left for the lake.
 // `frost` is what a bare surface would lose. Less of it gets through to each deeper layer.
-fn Hour.freeze_slush(self, edit column: Column, frost: Joules) -> F64 {
+inline fn Hour.freeze_slush(self, edit column: Column, frost: Joules) -> F64 {
   claim column.exact_slush() <= (old column).exact_slush()
 
   var frost_left = F64(frost)

@@ -120,11 +120,15 @@ export fn Lake.pass_hours(edit self, hours: [Hour]) fails BadHour {
     if hour.bad_reading() is some(reading) { fail BadHour { hour: at, reading } }
   }
 
-  for hour in hours {
+  for at, hour in hours {
+    // The hole has had just the hours so far.
+    invariant identical(@hole_patches(), patches_after(old @hole_patches(), hours[..at]))
+
     hour.act_on(edit @undisturbed, 0.0)
-    spec before = @patches.values()
+    spec before = @patches
     for _, edit patch in @patches { patch.pass(hour) }
-    proof hole_gets_the_hour(before, @patches.values(), hour)
+    prove @patches.size == before.size
+    proof hole_gets_the_hour(before.values(), @patches.values(), hour)
   }
 }
 

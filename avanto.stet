@@ -125,11 +125,19 @@ export fn Lake.pass_hours(edit self, hours: [Hour]) fails BadHour {
     invariant identical(@hole_patches(), patches_after(old @hole_patches(), hours[..at]))
 
     hour.act_on(edit @undisturbed, 0.0)
-    spec before = @patches
-    for _, edit patch in @patches { patch.pass(hour) }
-    prove @patches.size == before.size
-    proof hole_gets_the_hour(before.values(), @patches.values(), hour)
+    pass_hour(edit @patches, hour)
   }
+}
+
+inline fn pass_hour(edit patches: Map<Square, Patch>, hour: Hour) {
+  claim identical(
+    patches.values().filter(patch => patch.is_in_hole),
+    (old patches).values().filter(patch => patch.is_in_hole).map(patch => patch.after(hour)),
+  )
+
+  for _, edit patch in patches { patch.pass(hour) }
+  prove patches.size == (old patches).size
+  proof hole_gets_the_hour((old patches).values(), patches.values(), hour)
 }
 
 proof fn hole_gets_the_hour(before: [Patch], after: [Patch], hour: Hour) {

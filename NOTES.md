@@ -1,15 +1,18 @@
 # Notes
 
+## Open question
+**Should ice that the pump has left behind be forgotten, even where it's thinned or open?** The ticket for changing the pump says that water outside the hole and the new current is ordinary lake again, and that no time or memory should go on following it. But to forget a square is to give it the undisturbed ice. Open water and thinned ice would vanish from the results, against rule 4, and layers would come and go with no cause, against rules 3 and 8. So the rules win on just those squares whose column differs from the undisturbed lake's. They get none of the pump's heat, but are followed until they match it, which may not be before the thaw. Each place where the pump has really run slows the lake until then. A place where it hasn't run costs nothing.
+
 ## Rules that must always hold
 1. A column's layers are in order: black ice at the bottom, then snow ice and slush by turns, and snow on top. Slush and snow always rest on ice.
 2. The layers' thicknesses are whole numbers, and add up to the column's total.
 3. Slush forms only where the load pushes the ice below the waterline.
 4. No result calls any ice safe to walk on, and thinned ice is never left out of the results.
-5. The pump never gives the ice more heat than it lifts from the bottom, and its water never crosses land.
+5. The pump never gives the ice more heat than it lifts from the bottom, and its water never crosses land. After a change of pump, the heat goes only where the new current goes.
 6. Chopping clears the whole swimming hole and nothing else, and the work that's reported is what was cleared.
-7. An impossible entry is refused, and leaves the lake as it was.
+7. An impossible entry is refused, and leaves the lake, and its pump, as they were.
 8. No ice, slush or snow leaves a column unless heat has paid to melt it, or the volunteers have chopped it.
-9. A plan comes true. If the forecast is right and the club follows it, every morning's work, opening and thinned ice are exactly as planned.
+9. A plan comes true. If the forecast is right and the club follows it, every morning's work, opening and thinned ice are exactly as planned. That goes for a plan that's made after a change of pump too.
 10. No allowed choice of a day's pump hours beats the one that's planned.
 11. Asking for a plan never changes the lake.
 
@@ -34,6 +37,9 @@
 - The lake bed gives all the ice 2 W/m². So fully loaded ice keeps sinking a little, and may show a film of slush a few micrometres thick.
 - Each litre per second of the pump covers 20 m² before it sinks again. An aimed pump reaches three times as far ahead as behind.
 - The current starts and stops with the hour. Open water stores no heat, and the pump doesn't use up the warm bottom water.
+- A change of pump takes no time, so every square keeps its ice. From the next hour on, the current and its heat are those of a new site with that pump.
+- A square outside the hole and the current is forgotten once it has just the undisturbed lake's layers. That's looked at when the pump is changed, and at the end of each `pass_hours`.
+- A new pump is refused just as a new site's would be: for its position, then its flow, and then its heading.
 - Chopping takes one volunteer a minute for each square metre, and a minute for each 20 kg. Each of the two is rounded up to a whole minute. What's lifted out is carried off the ice.
 - The pump's reach and the chopping rates are guesses.
 - The club's program refuses a day whose low is above its high, before it looks at any reading's range. The two may be equal.

@@ -53,7 +53,11 @@ export fn Lake.new(site: Site) -> Lake fails SiteProblem {
 
   if site.problem() is some(problem) { fail problem }
   column = site.first_cover.column() else panic("the site has been checked")
+  Lake { site, patches: patches_for(site, column), undisturbed: column }
+}
 
+// Returns a patch with this column for each square of water in a site's current or its hole.
+fn patches_for(site: Site, column: Column) -> Map<Square, Patch> {
   var patches = Map<Square, Patch>()
   warmth = current.warmth_by_square(site)
   for square, pump_warmth in warmth {
@@ -84,7 +88,7 @@ export fn Lake.new(site: Site) -> Lake fails SiteProblem {
     patches.get_or_insert(square, Patch { column }).is_in_hole = true
   }
 
-  Lake { site, patches, undisturbed: column }
+  patches
 }
 
 // The first reading that's out of range. `hour` is its position in the list, counted from 0.

@@ -124,13 +124,19 @@ pub fn Site.problem(self) -> SiteProblem? {
   if max(high.east - low.east, high.north - low.north) > max_hole_span { return :hole_too_large }
   if @hole_squares().is_empty() { return :hole_has_no_water }
 
-  position = @pump.position
-  if not position.is_on_map() or not @is_in_lake(position.square()) { return :pump_outside_lake }
-  if not 1.0 <= @pump.litres_per_second <= 500.0 { return :bad_flow }
-  if @pump.heading_degrees is some(heading) and not 0.0 <= heading <= 360.0 { return :bad_heading }
+  if @problem_with(@pump) is some(problem) { return problem }
   if @first_cover.column() is none { return :bad_cover }
   if has_crossing_sides(@dock) { return :dock_sides_cross }
   if has_crossing_sides(@hole) { return :hole_sides_cross }
+  none
+}
+
+// Returns the first thing that would be wrong with a pump on this site.
+pub fn Site.problem_with(self, pump: Pump) -> SiteProblem? {
+  position = pump.position
+  if not position.is_on_map() or not @is_in_lake(position.square()) { return :pump_outside_lake }
+  if not 1.0 <= pump.litres_per_second <= 500.0 { return :bad_flow }
+  if pump.heading_degrees is some(heading) and not 0.0 <= heading <= 360.0 { return :bad_heading }
   none
 }
 

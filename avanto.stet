@@ -1,6 +1,6 @@
 // Works out how a pump and volunteers keep a swimming hole open in a frozen lake.
 
-part plan, plan_rules
+part plan, plan_rules, pump_change
 
 import ./chopping { Chopping }
 import ./column { Column, Layer }
@@ -12,7 +12,7 @@ import ./hole { Hole }
 import ./outline { Outline }
 import ./patch { Patch, minutes_to_chop, patches_after }
 import ./schedule
-import ./site { Site, SiteProblem }
+import ./site { Pump, Site, SiteProblem }
 import ./weather { Hour, Reading }
 
 // The lake's ice, as of the last hour that it was given.

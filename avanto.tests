@@ -217,6 +217,12 @@ fn example_site() -> Site {
   Site { ..club(), first_cover: site.Cover { black_ice: 100_000, snow_ice: 0, snow: 0 } }
 }
 
+fn chopped_lake() -> Lake {
+  var lake = Lake.new(example_site())
+  _ = lake.chop()
+  lake
+}
+
 test "a hole may repeat a corner, or touch its own side" {
   closed: List<Point> = rectangle(-2.0, 8.0, 2.0, 11.0) + [at(-2.0, 8.0)]
   expect Lake.new(Site { ..example_site(), hole: closed }).chopping_work()

@@ -1,4 +1,4 @@
-// A square that the pump's current or the volunteers can reach.
+// A square that the current or the volunteers can reach, or that an earlier pump has changed.
 
 import ./chopping
 import ./column { Column }

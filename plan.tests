@@ -1,12 +1,6 @@
 import random
 import ./samples { AnyHour, club, free_day, hour_at, rectangle, snowing_at }
 
-fn chopped_lake() -> Lake {
-  var lake = Lake.new(example_site())
-  _ = lake.chop()
-  lake
-}
-
 fn plan_for(day: ForecastDay, limit: Int = 15) -> DayPlan {
   chopped_lake().plan(750, limit, [day]).days[0]
 }

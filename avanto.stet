@@ -108,11 +108,13 @@ export fn Lake.pass_hours(edit self, hours: [Hour]) fails BadHour {
   }
 
   // Weather never moves the hole or the current.
-  claim identical(@site, old @site) and @patches.size == (old @patches).size
+  claim identical(@site, old @site) and every square, _ in @patches { (old @patches).has(square) }
   claim every square, before in old @patches {
-    @patches.get(square) is some(after)
-      and after.is_in_hole == before.is_in_hole
-      and identical(after.pump_warmth, before.pump_warmth)
+    match @patches.get(square) {
+      some(after) =>
+        after.is_in_hole == before.is_in_hole and identical(after.pump_warmth, before.pump_warmth)
+      none => before.is_left_behind
+    }
   }
 
   // Each square of the hole gets every hour, in order, just as a plan expects.
@@ -131,6 +133,15 @@ export fn Lake.pass_hours(edit self, hours: [Hour]) fails BadHour {
     hour.act_on(edit @undisturbed, 0.0)
     pass_hour(edit @patches, hour)
   }
+
+  forget_recovered(edit @patches, @undisturbed)
+}
+
+fn forget_recovered(edit patches: Map<Square, Patch>, undisturbed: Column) {
+  if not patches.any((_, patch) => patch.has_recovered(undisturbed)) { return }
+
+  patches.retain((_, patch) => not patch.has_recovered(undisturbed))
+  patches.shrink_to_fit()
 }
 
 inline fn pass_hour(edit patches: Map<Square, Patch>, hour: Hour) {

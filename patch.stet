@@ -4,7 +4,18 @@ import ./chopping
 import ./column { Column }
 import ./weather { Hour }
 
-pub data Patch { column: Column, pump_warmth: F64 = 0.0, is_in_hole: Bool = false }
+pub data Patch {
+  column: Column,
+  pump_warmth: F64 = 0.0,
+  is_in_hole: Bool = false,
+  // It's outside both the current and the hole, and is only followed because its ice differs.
+  is_left_behind: Bool = false,
+}
+
+// Says whether the patch is ordinary lake again, and will stay so in any weather.
+pub fn Patch.has_recovered(self, undisturbed: Column) -> Bool {
+  @is_left_behind and @column == undisturbed
+}
 
 // Takes the patch through an hour whose readings are all in range.
 pub inline fn Patch.pass(edit self, hour: Hour) { hour.act_on(edit @column, @pump_warmth) }
@@ -33,4 +44,5 @@ pub fn Patch.is_same_as(self, other: Patch) -> Bool {
   @column == other.column
     and @pump_warmth.bits() == other.pump_warmth.bits()
     and @is_in_hole == other.is_in_hole
+    and @is_left_behind == other.is_left_behind
 }

@@ -13,7 +13,8 @@ export fn Lake.change_pump(edit self, pump: Pump) fails SiteProblem {
     if patch.column == @undisturbed { continue }
 
     // To forget a square that the old pump has changed would hide its thinned ice or open water.
-    patches.get_or_insert(square, Patch { column: @undisturbed }).column = patch.column
+    left_behind = Patch { column: @undisturbed, is_left_behind: true }
+    patches.get_or_insert(square, left_behind).column = patch.column
   }
 
   self = Lake { site, patches, undisturbed: @undisturbed }

@@ -1,4 +1,4 @@
-import ./samples { at, club, free_day, hour_at }
+import ./samples { at, club, free_day, hour_at, pumping_at }
 
 fn pump_at(east: F64, north: F64, litres_per_second: F64 = 20.0, heading: F64? = none) -> Pump {
   Pump { position: at(east, north), litres_per_second, heading_degrees: heading }
@@ -129,4 +129,33 @@ test "thinned ice and open water that the pump leaves behind stay in the results
   stopped.pass_night(is_pump_on: false)
   expect lake.profile_at(60.0, 40.0).hazard == :thinned_ice
   expect lake.thinned_ice().filter(listed => listed.square.x > 0) == stopped.thinned_ice()
+}
+
+test "ice that was left behind is forgotten once it matches the rest of the lake" {
+  var lake = chopped_lake()
+  for east in [-100.0, 0.0, 100.0] {
+    lake.change_pump(pump_at(east, 100.0))
+    lake.pass_night()
+  }
+
+  lake.change_pump(club().pump)
+  lake.pass_night()
+  expect lake.patches.size > 3 * chopped_lake().patches.size
+
+  lake.pass_hours(List.filled(72, hour_at(15.0)))
+  expect lake.opening() == :unbounded
+  expect lake.patches.keys() == chopped_lake().patches.keys()
+}
+
+// Without snow on it, the old opening freezes faster than the lake around it.
+test "ice that was left behind is kept even if it's thicker than the rest of the lake" {
+  first_cover = site.Cover { black_ice: 50_000, snow_ice: 0, snow: 12_000 }
+  var lake = Lake.new(Site { ..club(), pump: pump_at(60.0, 40.0, 4.0), first_cover })
+  lake.pass_hours(List.filled(24, pumping_at(-1.0)))
+  lake.pass_hours(List.filled(240, hour_at(-20.0)))
+  thick = lake.profile_at(60.0, 40.0)
+  expect thick.hazard == :untested_ice and thick.total > lake.undisturbed_profile().total
+
+  lake.change_pump(club().pump)
+  expect lake.profile_at(60.0, 40.0) == thick
 }

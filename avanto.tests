@@ -305,7 +305,7 @@ fn is_in_box(square: Square, west: Int, south: Int, east: Int, north: Int) -> Bo
 
 // A plain model of those ponds. Every square of water has a column of its own, and every answer is
 // worked out from the columns' layers.
-type Model { columns: Map<Square, Column>, warmth: Map<Square, F64> }
+type Model { columns: Map<Square, Column>, undisturbed: Column, warmth: Map<Square, F64> }
 
 fn Model.new(cover: site.Cover) -> Model {
   first = Column.dry(cover.black_ice, cover.snow_ice, cover.snow) else panic("the snow lies on ice")
@@ -317,10 +317,11 @@ fn Model.new(cover: site.Cover) -> Model {
     }
   }
 
-  Model { columns, warmth: current.warmth_by_square(two_ponds(cover)) }
+  Model { columns, undisturbed: first, warmth: current.warmth_by_square(two_ponds(cover)) }
 }
 
 fn Model.pass(edit self, hour: Hour) {
+  hour.act_on(edit @undisturbed, 0.0)
   for square, edit ice in @columns { hour.act_on(edit ice, @warmth.get(square) else 0.0) }
 }
 
@@ -344,9 +345,8 @@ fn Model.chop(edit self) -> Chopping {
 }
 
 fn Model.expect_to_match(self, lake: Lake) {
-  far_corner = @columns[Square { x: 27, y: 11 }]
-  far_ice = amount_of([:black_ice, :snow_ice], far_corner)
-  expect lake.undisturbed_profile().layers == far_corner.layers()
+  far_ice = amount_of([:black_ice, :snow_ice], @undisturbed)
+  expect lake.undisturbed_profile().layers == @undisturbed.layers()
 
   var open = Set<Square>(), thinned = List<ThinnedSquare>()
   for square, cover in @columns {
@@ -356,13 +356,17 @@ fn Model.expect_to_match(self, lake: Lake) {
     if ice == 0 {
       danger = :open_water
       open.add(square)
-    } else if ice < far_ice or black_ice < far_corner.black_ice {
+    } else if ice < far_ice or black_ice < @undisturbed.black_ice {
       danger = :thinned_ice
       thinned.push(ThinnedSquare { square, ice, black_ice })
     }
 
     expect lake.spot_at(square.centre())
       == :lake(Profile { layers: cover.layers(), total: cover.total(), hazard: danger })
+
+    // Nothing is spent on following ordinary lake.
+    is_reached = @warmth.has(square) or is_in_box(square, 10, 4, 22, 8)
+    expect lake.patches.has(square) == (is_reached or cover.layers() != @undisturbed.layers())
   }
 
   expect lake.thinned_ice().sorted_by(listed => (listed.square.x, listed.square.y)) == thinned
@@ -379,12 +383,33 @@ fn Model.expect_to_match(self, lake: Lake) {
   }
 }
 
-type Step = chop | frost | pumped_frost | snowstorm | thaw | one_hour(AnyHour)
+table Place   | east: F64 | north: F64 {
+  first_pond  | 0.6       | 2.4
+  under_dock  | 2.1       | 1.3
+  in_hole     | 5.1       | 1.6
+  second_pond | 6.9       | 0.3
+  between     | 4.2       | 2.0
+}
+
+// Some of these are on land, or have a flow or a heading that's out of range.
+type Flow = Int where 0 <= it <= 5
+type Heading = Int where -1 <= it <= 361
+data AnyPump { place: Place, flow: Flow, heading: Heading? }
+
+fn AnyPump.pump(self) -> Pump {
+  Pump {
+    position: at(@place.east, @place.north),
+    litres_per_second: F64(@flow),
+    heading_degrees: @heading.map(degrees => F64(degrees)),
+  }
+}
+
+type Step = chop | frost | pumped_frost | snowstorm | thaw | one_hour(AnyHour) | new_pump(AnyPump)
 type Steps = List<Step> where it.size <= 8
 
 fn Step.hours(self) -> List<Hour> {
   match self {
-    :chop => []
+    :chop | :new_pump(_) => []
     :frost => [hour_at(-25.0), hour_at(-30.0), hour_at(-20.0)]
     :pumped_frost => [hour_at(-12.0), pumping_at(-8.0), pumping_at(-3.0)]
     :snowstorm => [Hour { ..pumping_at(-2.0), precipitation_millimetres: 12.0 }, hour_at(-9.0)]
@@ -403,6 +428,15 @@ fn compare_with_model(cover: site.Cover, steps: [Step]) {
       expect lake.chop() == work
     }
 
+    if step is :new_pump(any_pump) {
+      new_site = Site { ..two_ponds(cover), pump: any_pump.pump() }
+      var refusal: SiteProblem? = none
+      lake.change_pump(new_site.pump) catch problem { refusal = problem }
+      expect refusal == new_site.problem()
+      if refusal is none { model.warmth = current.warmth_by_square(new_site) }
+      model.expect_to_match(lake)
+    }
+
     lake.pass_hours(step.hours())
     for hour in step.hours() { model.pass(hour) }
     model.expect_to_match(lake)
@@ -417,4 +451,15 @@ test "a lake agrees with that model from freeze-up to break-up" {
   winter: List<Step> = [:pumped_frost, :frost, :snowstorm, :chop, :frost, :snowstorm, :pumped_frost]
   spring: List<Step> = [:chop, :thaw, :thaw, :thaw, :thaw, :chop]
   compare_with_model(site.Cover { black_ice: 0, snow_ice: 0, snow: 0 }, winter + spring)
+}
+
+test "a lake agrees with that model while its pump is carried from pond to pond" {
+  var steps = List<Step>()
+  for weather in [Step.pumped_frost, :snowstorm, :chop, :frost, :thaw, :thaw, :thaw] {
+    for place in [Place.second_pond, :between, :first_pond] {
+      steps += [:new_pump(AnyPump { place, flow: 1, heading: 90 }), weather]
+    }
+  }
+
+  compare_with_model(site.Cover { black_ice: 12_000, snow_ice: 5_000, snow: 9_000 }, steps)
 }

@@ -1,5 +1,5 @@
 import random
-import ./samples { AnyHour, club, free_day, hour_at, rectangle, snowing_at }
+import ./samples { AnyHour, club, free_day, hour_at, pumping_at, rectangle, snowing_at }
 
 fn plan_for(day: ForecastDay, limit: Int = 15) -> DayPlan {
   chopped_lake().plan(750, limit, [day]).days[0]
@@ -216,6 +216,14 @@ test "any plan is the plain model's winner, and comes true" (
 ) {
   forecasts = days.map(day => ForecastDay { hours: day.map(hour => hour.hour()) })
   follow_and_compare(narrow_lake(), watts, limit, forecasts)
+}
+
+test "so is a plan that's made after the pump has run somewhere else" (limit: Limit, day: AnyDay) {
+  var lake = narrow_lake()
+  lake.pass_hours(List.filled(3, pumping_at(-2.0)))
+  position = Point { east: 0.5, north: 12.0 }
+  lake.change_pump(Pump { position, litres_per_second: 1.5, heading_degrees: 20.0 })
+  follow_and_compare(lake, 750, limit, [ForecastDay { hours: day.map(hour => hour.hour()) }])
 }
 
 test "two weeks of changing weather and prices agree with that model" {

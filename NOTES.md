@@ -39,6 +39,7 @@
 - The current starts and stops with the hour. Open water stores no heat, and the pump doesn't use up the warm bottom water.
 - A change of pump takes no time, so every square keeps its ice. From the next hour on, the current and its heat are those of a new site with that pump.
 - A square outside the hole and the current is forgotten once it has just the undisturbed lake's layers. That's looked at when the pump is changed, and at the end of each `pass_hours`.
+- A change to a different pump may reorder the thinned squares and the opening's outlines, since they follow the current's order, as on a new site.
 - A new pump is refused just as a new site's would be: for its position, then its flow, and then its heading.
 - Chopping takes one volunteer a minute for each square metre, and a minute for each 20 kg. Each of the two is rounded up to a whole minute. What's lifted out is carried off the ice.
 - The pump's reach and the chopping rates are guesses.

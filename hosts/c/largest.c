@@ -83,6 +83,27 @@ static void largest_plans(void) {
   plan_and_follow(site_at((avanto_Point){0, 0}, 4, 25), 14, 48);
 }
 
+// The largest pump runs for an hour in each of three places that are far apart.
+static void largest_pump_is_carried_around(void) {
+  avanto_Site site = site_at((avanto_Point){0, 0}, avanto_max_hole_span, 500);
+  site.first_cover.black_ice = 100000;
+  avanto_LakeOrSiteProblem made = avanto_Lake_new(&site);
+  CHECK(made.kind == avanto_LakeOrSiteProblem_ok);
+
+  avanto_Hour pumping = {-5, 3, 0, 0, 3, true};
+  for (int i = 1; i <= 3; i++) {
+    site.pump.position.east = -200 * i;
+    CHECK(avanto_Lake_change_pump(&made.ok, &site.pump).kind == avanto_NothingOrSiteProblem_ok);
+    pass_hours(&made.ok, &pumping, 1);
+
+    avanto_ThinnedSquareList thinned = avanto_Lake_thinned_ice(&made.ok);
+    CHECK(thinned.size > 100000u * i);
+    avanto_drop_ThinnedSquareList(&thinned);
+  }
+
+  avanto_drop_Lake(&made.ok);
+}
+
 // Trying every pair of this dock's sides for a crossing would take minutes.
 static void dock_with_many_corners(void) {
   enum { CORNERS = 400000 };
@@ -137,6 +158,7 @@ static void whole_winter(void) {
 int main(void) {
   largest_site_in_the_wildest_weather();
   largest_plans();
+  largest_pump_is_carried_around();
   dock_with_many_corners();
   whole_winter();
 }

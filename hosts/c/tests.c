@@ -178,6 +178,48 @@ static uint64_t digest(const avanto_Lake *lake) {
   return mixed;
 }
 
+static int compare_thinned(const void *a, const void *b) { return memcmp(a, b, sizeof(avanto_ThinnedSquare)); }
+
+static avanto_ThinnedSquareList sorted_thinned_ice(const avanto_Lake *lake) {
+  avanto_ThinnedSquareList thinned = avanto_Lake_thinned_ice(lake);
+  qsort(thinned.data, thinned.size, sizeof *thinned.data, compare_thinned);
+  return thinned;
+}
+
+static void pump_is_changed_or_refused(void) {
+  avanto_Site site = club_site();
+  avanto_Lake lake = new_lake(site);
+  site.pump = (avanto_Pump){.position = {0, 7}, .litres_per_second = 10, .heading_degrees = {true, 0}};
+  CHECK(avanto_Lake_change_pump(&lake, &site.pump).kind == avanto_NothingOrSiteProblem_ok);
+
+  avanto_Pump ashore = {.position = {0, -5}};
+  avanto_NothingOrSiteProblem changed = avanto_Lake_change_pump(&lake, &ashore);
+  CHECK(changed.kind == avanto_NothingOrSiteProblem_failed && changed.failed == avanto_SiteProblem_pump_outside_lake);
+
+  avanto_Lake other = new_lake(site);
+  pass(&lake, 72, pumping);
+  pass(&other, 72, pumping);
+  CHECK(digest(&lake) == digest(&other));
+
+  // The opening and the thinned ice stay when the pump is carried away, though their order may change.
+  avanto_Pump far = {.position = {60, 40}, .litres_per_second = 20};
+  CHECK(avanto_Lake_change_pump(&lake, &far).kind == avanto_NothingOrSiteProblem_ok);
+  CHECK(avanto_Lake_chopping_work(&lake).kilograms == avanto_Lake_chopping_work(&other).kilograms);
+
+  avanto_Opening opening = avanto_Lake_opening(&lake), old_opening = avanto_Lake_opening(&other);
+  CHECK(opening.kind == avanto_Opening_open && opening.open.square_metres == old_opening.open.square_metres);
+  avanto_drop_Opening(&opening);
+  avanto_drop_Opening(&old_opening);
+
+  avanto_ThinnedSquareList thinned = sorted_thinned_ice(&lake), old_thinned = sorted_thinned_ice(&other);
+  CHECK(thinned.size == old_thinned.size);
+  CHECK(memcmp(thinned.data, old_thinned.data, thinned.size * sizeof *thinned.data) == 0);
+  avanto_drop_ThinnedSquareList(&thinned);
+  avanto_drop_ThinnedSquareList(&old_thinned);
+  avanto_drop_Lake(&other);
+  avanto_drop_Lake(&lake);
+}
+
 static avanto_ForecastHour forecast_hour(int64_t price, avanto_PumpSetting pump) {
   return (avanto_ForecastHour){
       .air_celsius = -5, .wind_metres_per_second = 3, .bottom_water_celsius = 3, .price = price, .pump = pump};
@@ -274,6 +316,7 @@ int main(void) {
   pump_thins_the_ice_near_it();
   pump_opens_a_round_hole();
   chopping_opens_the_hole();
+  pump_is_changed_or_refused();
   plan_comes_true();
   bad_forecast_is_refused();
   threads_read_one_lake_and_change_their_own();

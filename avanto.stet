@@ -29,11 +29,18 @@ pub type Lake {
     identical(patch.pump_warmth, current.warmth_by_square(@site).get(square) else 0.0)
   }
   claim every square, _ in current.warmth_by_square(@site) {
-    @site.ground_at(square) is not :water or @patches.has(square)
+    @site.ground_at(square) is not :water or @patches.get(square)?.is_left_behind == false
   }
   // Rule 6. The squares that get chopped are always just those of the site's hole.
   claim every square in @site.hole_squares() { @patches.has(square) }
   claim every square, patch in @patches { patch.is_in_hole == @site.hole_squares().has(square) }
+  // Outside the current and the hole, a square is only followed while its ice differs.
+  claim every square, patch in @patches {
+    patch.is_left_behind or patch.is_in_hole or current.warmth_by_square(@site).has(square)
+  }
+  claim every _, patch in @patches {
+    if patch.is_left_behind { not patch.is_in_hole and patch.column != @undisturbed }
+  }
 
 // Starts a lake, with the site's first cover all over it.
 export fn Lake.new(site: Site) -> Lake fails SiteProblem {
@@ -53,15 +60,25 @@ export fn Lake.new(site: Site) -> Lake fails SiteProblem {
 
   if site.problem() is some(problem) { fail problem }
   column = site.first_cover.column() else panic("the site has been checked")
-  Lake { site, patches: patches_for(site, column), undisturbed: column }
+  patches = patches_for(site, current.warmth_by_square(site), column)
+  Lake { site, patches, undisturbed: column }
 }
 
 // Returns a patch with this column for each square of water in a site's current or its hole.
-fn patches_for(site: Site, column: Column) -> Map<Square, Patch> {
+fn patches_for(site: Site, warmth: Map<Square, F64>, column: Column) -> Map<Square, Patch> {
+  claim every square, _ in result { site.ground_at(square) is :water }
+  claim every _, patch in result { identical(patch.column, column) and not patch.is_left_behind }
+  claim every square, patch in result { identical(patch.pump_warmth, warmth.get(square) else 0.0) }
+
+  claim every square, patch in result { patch.is_in_hole == site.hole_squares().has(square) }
+  claim every square, patch in result { patch.is_in_hole or warmth.has(square) }
+
+  claim every square in site.hole_squares() { result.has(square) }
+  claim every square, _ in warmth { site.ground_at(square) is not :water or result.has(square) }
+
   var patches = Map<Square, Patch>()
-  warmth = current.warmth_by_square(site)
   for square, pump_warmth in warmth {
-    invariant every _, patch in patches { not patch.is_in_hole }
+    invariant every warmed, patch in patches { not patch.is_in_hole and warmth.has(warmed) }
     invariant every warmed, patch in patches {
       identical(patch.pump_warmth, warmth.get(warmed) else 0.0)
     }
@@ -76,7 +93,10 @@ fn patches_for(site: Site, column: Column) -> Map<Square, Patch> {
   hole = site.hole_squares()
   for at, square in hole {
     invariant every done in hole[..at] { patches.get(done) is some(patch) and patch.is_in_hole }
-    invariant every marked, patch in patches { not patch.is_in_hole or hole.has(marked) }
+    invariant every marked, patch in patches {
+      if patch.is_in_hole { hole.has(marked) } else { warmth.has(marked) }
+    }
+
     invariant every warmed, patch in patches {
       identical(patch.pump_warmth, warmth.get(warmed) else 0.0)
     }
@@ -138,10 +158,44 @@ export fn Lake.pass_hours(edit self, hours: [Hour]) fails BadHour {
 }
 
 fn forget_recovered(edit patches: Map<Square, Patch>, undisturbed: Column) {
+  // Rules 4 and 8. Forgetting a square never changes its ice.
+  claim every square, before in old patches {
+    if patches.get(square) is some(after) {
+      identical(after, before)
+    } else {
+      before.is_left_behind and identical(before.column, undisturbed)
+    }
+  }
+
+  claim every square, patch in patches {
+    (old patches).has(square) and not patch.has_recovered(undisturbed)
+  }
+
+  claim if every _, patch in old patches { not (patch.is_in_hole and patch.is_left_behind) } {
+    identical(
+      patches.values().filter(patch => patch.is_in_hole),
+      (old patches).values().filter(patch => patch.is_in_hole),
+    )
+  }
+
   if not patches.any((_, patch) => patch.has_recovered(undisturbed)) { return }
 
   patches.retain((_, patch) => not patch.has_recovered(undisturbed))
   patches.shrink_to_fit()
+  proof hole_is_kept((old patches).entry_list(), undisturbed)
+}
+
+proof fn hole_is_kept(entries: [MapEntry<Square, Patch>], undisturbed: Column) {
+  spec kept = entries.filter(entry => not entry.value.has_recovered(undisturbed))
+
+  claim if every entry in entries { not (entry.value.is_in_hole and entry.value.is_left_behind) } {
+    identical(
+      kept.map(entry => entry.value).filter(patch => patch.is_in_hole),
+      entries.map(entry => entry.value).filter(patch => patch.is_in_hole),
+    )
+  }
+
+  if entries.size > 0 { hole_is_kept(entries[..entries.size - 1], undisturbed) }
 }
 
 inline fn pass_hour(edit patches: Map<Square, Patch>, hour: Hour) {
@@ -169,6 +223,10 @@ proof fn hole_gets_the_hour(before: [Patch], after: [Patch], hour: Hour) {
   if before.size > 0 {
     hole_gets_the_hour(before[..before.size - 1], after[..after.size - 1], hour)
   }
+}
+
+spec fn Lake.column_at(self, square: Square) -> Column {
+  @patches.get(square)?.column else @undisturbed
 }
 
 spec fn Lake.hole_patches(self) -> [Patch] { @patches.values().filter(patch => patch.is_in_hole) }

@@ -82,11 +82,18 @@ spec fn Site.is_within_limits(self) -> Bool {
     and is_drawn_on_map(@hole)
     and @has_small_enough_hole()
     and not @hole_squares().is_empty()
-    and is_within_map(@pump.position)
-    and @is_in_lake(@pump.position.square())
-    and 1.0 <= @pump.litres_per_second <= 500.0
-    and 0.0 <= (@pump.heading_degrees else 0.0) <= 360.0
+    and @allows(@pump)
     and @first_cover.is_possible()
+}
+
+pub spec fn Site.allows(self, pump: Pump) -> Bool {
+  @has_in_lake(pump.position)
+    and 1.0 <= pump.litres_per_second <= 500.0
+    and 0.0 <= (pump.heading_degrees else 0.0) <= 360.0
+}
+
+spec fn Site.has_in_lake(self, point: Point) -> Bool {
+  is_within_map(point) and @is_in_lake(point.square())
 }
 
 spec fn is_within_map(point: Point) -> Bool { point.east.abs() <= 1e7 and point.north.abs() <= 1e7 }
@@ -133,6 +140,15 @@ pub fn Site.problem(self) -> SiteProblem? {
 
 // Returns the first thing that would be wrong with a pump on this site.
 pub fn Site.problem_with(self, pump: Pump) -> SiteProblem? {
+  claim match result {
+    none => @allows(pump)
+    some(:pump_outside_lake) => not @has_in_lake(pump.position)
+    some(:bad_flow) => @has_in_lake(pump.position) and not 1.0 <= pump.litres_per_second <= 500.0
+    some(:bad_heading) =>
+      @has_in_lake(pump.position) and 1.0 <= pump.litres_per_second <= 500.0 and not @allows(pump)
+    else => false
+  }
+
   position = pump.position
   if not position.is_on_map() or not @is_in_lake(position.square()) { return :pump_outside_lake }
   if not 1.0 <= pump.litres_per_second <= 500.0 { return :bad_flow }

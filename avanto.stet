@@ -137,6 +137,13 @@ export fn Lake.pass_hours(edit self, hours: [Hour]) fails BadHour {
     }
   }
 
+  // Rules 4 and 8. Each followed square has the ice that the hours give it, even if it's forgotten.
+  claim if succeeds {
+    every square, before in old @patches {
+      identical(@column_at(square), before.after_all(hours).column)
+    }
+  }
+
   // Each square of the hole gets every hour, in order, just as a plan expects.
   claim if succeeds {
     identical(@hole_patches(), patches_after(old @hole_patches(), hours))
@@ -149,11 +156,16 @@ export fn Lake.pass_hours(edit self, hours: [Hour]) fails BadHour {
   for at, hour in hours {
     // The hole has had just the hours so far.
     invariant identical(@hole_patches(), patches_after(old @hole_patches(), hours[..at]))
+    invariant every square, before in old @patches {
+      @patches.get(square) is some(now) and identical(now, before.after_all(hours[..at]))
+    }
 
     hour.act_on(edit @undisturbed, 0.0)
     pass_hour(edit @patches, hour)
   }
 
+  // So none of the hole is forgotten.
+  prove every _, patch in @patches { not (patch.is_in_hole and patch.is_left_behind) }
   forget_recovered(edit @patches, @undisturbed)
 }
 
@@ -203,6 +215,10 @@ inline fn pass_hour(edit patches: Map<Square, Patch>, hour: Hour) {
     patches.values().filter(patch => patch.is_in_hole),
     (old patches).values().filter(patch => patch.is_in_hole).map(patch => patch.after(hour)),
   )
+
+  claim every square, before in old patches {
+    patches.get(square) is some(after) and identical(after, before.after(hour))
+  }
 
   for _, edit patch in patches { patch.pass(hour) }
   prove patches.size == (old patches).size

@@ -28,6 +28,11 @@ fn Patch.passed(take self, hour: Hour) -> Patch? {
 
 pub spec fn Patch.after(self, hour: Hour) -> Patch { @passed(hour) else self }
 
+pub spec fn Patch.after_all(self, hours: [Hour]) -> Patch {
+  last = hours.last() else return self
+  @after_all(hours[..hours.size - 1]).after(last)
+}
+
 // What these patches become, if each goes through all the hours by itself.
 pub spec fn patches_after(patches: [Patch], hours: [Hour]) -> [Patch] {
   last = hours.last() else return patches

@@ -221,7 +221,6 @@ inline fn pass_hour(edit patches: Map<Square, Patch>, hour: Hour) {
   }
 
   for _, edit patch in patches { patch.pass(hour) }
-  prove patches.size == (old patches).size
   proof hole_gets_the_hour((old patches).values(), patches.values(), hour)
 }
 

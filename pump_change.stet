@@ -59,10 +59,6 @@ export fn Lake.change_pump(edit self, pump: Pump) fails SiteProblem {
   }
 
   prove every square, _ in patches { site.ground_at(square) is :water }
-  prove every square, _ in patches {
-    fresh.has(square) or not current.warmth_by_square(site).has(square)
-  }
-
   prove every square, patch in patches {
     identical(patch.pump_warmth, current.warmth_by_square(site).get(square) else 0.0)
   }

@@ -1,8 +1,5 @@
 # Notes
 
-## Open question
-**Should ice that the pump has left behind be forgotten, even where it's thinned or open?** The ticket for changing the pump says that water outside the hole and the new current is ordinary lake again, and that no time or memory should go on following it. But to forget a square is to give it the undisturbed ice. Open water and thinned ice would vanish from the results, against rule 4, and layers would come and go with no cause, against rules 3 and 8. So the rules win on just those squares whose column differs from the undisturbed lake's. They get none of the pump's heat, but are followed until they match it, which may not be before the thaw. Each place where the pump has really run slows the lake until then. A place where it hasn't run costs nothing.
-
 ## Rules that must always hold
 1. A column's layers are in order: black ice at the bottom, then snow ice and slush by turns, and snow on top. Slush and snow always rest on ice.
 2. The layers' thicknesses are whole numbers, and add up to the column's total.
@@ -38,7 +35,7 @@
 - Each litre per second of the pump covers 20 m² before it sinks again. An aimed pump reaches three times as far ahead as behind.
 - The current starts and stops with the hour. Open water stores no heat, and the pump doesn't use up the warm bottom water.
 - A change of pump takes no time, so every square keeps its ice. From the next hour on, the current and its heat are those of a new site with that pump.
-- A square outside the hole and the current is forgotten once it has just the undisturbed lake's layers. That's looked at when the pump is changed, and at the end of each `pass_hours`.
+- Ice that the pump has left behind, outside the hole and the current, is followed with none of its heat, and is forgotten once it has just the undisturbed lake's layers. That's looked at when the pump is changed, and at the end of each `pass_hours`.
 - A change to a different pump may reorder the thinned squares and the opening's outlines, since they follow the current's order, as on a new site.
 - A new pump is refused just as a new site's would be: for its position, then its flow, and then its heading.
 - Chopping takes one volunteer a minute for each square metre, and a minute for each 20 kg. Each of the two is rounded up to a whole minute. What's lifted out is carried off the ice.

@@ -131,6 +131,36 @@ test "in steady snow the opening stays small and nearly steady" {
   }
 }
 
+// Returns the undisturbed layers after some hours of spring sun at 0 degrees.
+fn after_sun(
+  count: Size,
+  precipitation: F64,
+  snow_ice: Int,
+  snow: Int,
+) -> List<(column.Material, Int)> {
+  sunny = Hour {
+    ..hour_at(0.0),
+    wind_metres_per_second: 3.0,
+    sun_watts_per_square_metre: 500.0,
+    precipitation_millimetres: precipitation,
+  }
+
+  first_cover = site.Cover { black_ice: 100_000, snow_ice, snow }
+  lake_after(count, sunny, Site { ..club(), first_cover }).undisturbed_profile().stack()
+}
+
+test "a trace of snow in each hour doesn't stop the sun's melting" {
+  expect after_sun(6, 0.0, 0, 0) == [(:black_ice, 75_160)]
+  expect after_sun(6, 0.001, 0, 0) is [(:black_ice, 75_167..=75_177)]
+}
+
+// These absorb 0.425, 0.15 and 0.51 of the sun.
+test "the sun gets through snow that's thinner than a centimetre" {
+  expect after_sun(1, 0.0, 0, 5000) == [(:black_ice, 99_111)]
+  expect after_sun(1, 0.0, 0, 10_000) == [(:black_ice, 99_977), (:snow, 7300)]
+  expect after_sun(1, 0.0, 4000, 2000) == [(:black_ice, 99_977), (:snow_ice, 1607)]
+}
+
 // In calm air at 0 degrees, an hour brings only the lake bed's 7200 J/m2.
 fn snowy_skin_after(count: Size, black_ice: Int, snow_ice: Int) -> Lake {
   calm = Hour { ..hour_at(0.0), wind_metres_per_second: 0.0 }

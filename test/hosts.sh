@@ -23,6 +23,18 @@ diff hosts/c/january.expected dist/january.out
 } | dist/club 18 7 > dist/january.out
 diff hosts/c/january.expected dist/january.out
 
+# Gives the club's program one line for some days, and prints the last morning's undisturbed lake.
+lake_after() {
+  yes -- "$2" | head -n "$1" | dist/club 18 7 > dist/days.out
+  sed -n "$(($1 + 1))s/^[ 0-9.]*//p" dist/days.out
+}
+
+# A trace of snow doesn't keep the spring's ice from melting.
+test "$(lake_after 14 '-6 1 2 500 0 3')" = 'black ice 3.4'
+test "$(lake_after 14 '-6 1 2 500 0.1 3')" = 'black ice 3.5, snow <0.1'
+test "$(lake_after 14 '-10 -3 2 500 0 3')" = 'black ice 16.3'
+test "$(lake_after 14 '-10 -3 2 500 0.1 3')" = 'black ice 16.4, snow <0.1'
+
 # Expects the club's program to refuse a line of weather, with this message.
 arguments='18 7'
 refuses() {

@@ -209,6 +209,20 @@ fn joules_to_melt(layers: [Layer]) -> F64 {
   joules
 }
 
+// Looks at each micrometre of the top centimetre.
+fn sun_absorbed_by(layers: [Layer]) -> F64 {
+  var shares = 0.0, count = 0
+  for layer in reverse layers {
+    for _ in 0..layer.thickness {
+      if count == 10_000 { break }
+      shares += properties_of(layer.material).sun_absorbed
+      count += 1
+    }
+  }
+
+  if count == 0 { 0.9 } else { shares / F64(count) }
+}
+
 // Finds by halving how many joules some degree-seconds of frost draw. All but `offset` of them make
 // ice, which adds `per_joule` to the resistance for each. On average, half of that is there.
 fn joules_through(degree_seconds: F64, resistance: F64, per_joule: F64, offset: F64) -> F64 {
@@ -258,9 +272,8 @@ fn budget_after(hour: Hour, before: [Layer], pump_warmth: F64) -> F64 {
     layers.push(Layer { material: :snow, thickness: snow.to_int() else panic("it's in range") })
   }
 
-  absorbed = layers.last().map(top => properties_of(top.material).sun_absorbed) else 0.9
   transfer = 10.0 + 4.0 * hour.wind_metres_per_second
-  watts = transfer * hour.air_celsius + absorbed * hour.sun_watts_per_square_metre
+  watts = transfer * hour.air_celsius + sun_absorbed_by(layers) * hour.sun_watts_per_square_metre
   pump_watts = if hour.is_pump_on { pump_warmth * hour.bottom_water_celsius } else { 0.0 }
   from_below = (2.0 + pump_watts) * 3600.0
   chill = if layers.is_empty() { 100.0 * snow } else { 0.0 }
@@ -330,6 +343,27 @@ test "ordinary winter hours agree with a plain heat budget" {
   }
 
   compare_with_budget(hour, 40.0)
+}
+
+type Trace = Int where 1 <= it <= 30
+
+// Each micrometre of snow takes 100 J/m2 to melt, and may turn away a ten-thousandth of the sun.
+// There's no frost here, since snow insulates too.
+test "a trace of snow changes the sun's melting by only a trace" (
+  any_hour: AnyHour,
+  trace: Trace,
+  ice: BareIce,
+  snow: BareIce,
+) {
+  hour = Hour { ..any_hour.hour(), air_celsius: F64(max(any_hour.air, 0)) }
+  sun_on_trace = F64(any_hour.sun * 3600 * trace) / 10_000.0
+  dry = [covered(10_000 + ice, 0), covered(10_000 + ice, snow), bare_snow_ice()]
+  for bare in dry[..] + [bare_slush(), bare_crust(ice), two_films_of_slush()] {
+    var dusted = copy bare
+    dusted.add_snow(trace)
+    left = [dusted, bare].map(before => joules_to_melt(after_hours(1, hour, before).layers()))
+    expect (left[0] - left[1]).abs() <= sun_on_trace + 100.0 * F64(trace) + 2.0 * 306.0
+  }
 }
 
 // Returns the joules that a dark frost draws in an hour, by freezing one micrometre after another

@@ -12,6 +12,7 @@
 9. A plan comes true. If the forecast is right and the club follows it, every morning's work, opening and thinned ice are exactly as planned. That goes for a plan that's made after a change of pump too.
 10. No allowed choice of a day's pump hours beats the one that's planned.
 11. Asking for a plan never changes the lake.
+12. A trace of snow changes the sun's melting by only a trace.
 
 ## Other rules
 - The C program supplies the hole's outline, along with the shoreline and the dock's.

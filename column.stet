@@ -134,14 +134,28 @@ fn add_layer(edit layers: List<Layer>, material: Material, thickness: Micrometre
   if thickness > 0 { layers.push(Layer { material, thickness }) }
 }
 
-// Returns what the top layer is made of, or none for open water.
-pub fn Column.surface(self) -> Material? {
-  if @snow > 0 { return :snow }
-  if @floods.last() is some(top) {
-    return if top.crust > 0 { :snow_ice } else { :slush }
+// Returns the mean of some value over the top `depth` of the column, with each layer counted by its
+// thickness there. A thinner column gives the mean of all of it, and open water gives none.
+pub inline fn Column.mean_of_top(self, depth: Micrometres, value_of: fn(Material) -> Int) -> F64? {
+  var left: Micrometres = depth
+  var sum = value_of(:snow) * count_off(@snow, edit left)
+  for flood in reverse @floods {
+    if left == 0 { break }
+    sum += value_of(:snow_ice) * count_off(flood.crust, edit left)
+    sum += value_of(:slush) * count_off(flood.slush, edit left)
   }
 
-  if @snow_ice > 0 { :snow_ice } else if @black_ice > 0 { :black_ice } else { none }
+  sum += value_of(:snow_ice) * count_off(@snow_ice, edit left)
+  sum += value_of(:black_ice) * count_off(@black_ice, edit left)
+  if left == depth { none } else { F64(sum) / F64(depth - left) }
+}
+
+// Takes a layer's thickness off the depth that's left, and returns how much of it was in that
+// depth.
+fn count_off(thickness: Micrometres, edit left: Micrometres) -> Micrometres {
+  counted = min(thickness, left)
+  left -= counted
+  counted
 }
 
 // In watts per metre and degree.

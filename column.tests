@@ -6,6 +6,13 @@ fn Column.stack(self) -> List<(Material, Int)> {
   @layers().map(layer => (layer.material, layer.thickness))
 }
 
+// Returns what the top micrometre is made of.
+fn Column.surface(self) -> Material? {
+  Material.all.first_where(wanted => {
+    @mean_of_top(1, material => if material == wanted { 1 } else { 0 }) == 1.0
+  })
+}
+
 // Has two floods, of which only the lower has a crust.
 fn twice_flooded() -> Column {
   floods: List<Flood> = [Flood { slush: 30, crust: 40 }, Flood { slush: 50, crust: 0 }]
@@ -38,6 +45,16 @@ test "a single micrometre is a layer, and can be the surface" {
   }
 
   expect column.surface() is none
+}
+
+// From the top down, the layers are 60, 50, 40, 30, 20 and 10 micrometres thick.
+test "a mean counts each layer by its thickness in the top, or in all of a thinner column" {
+  column = twice_flooded()
+  expect column.mean_of_top(60, model_density) == 300.0
+  expect column.mean_of_top(120, model_density) == 600.0
+  expect column.mean_of_top(120, model_heat) == (110.0 * 100.0 + 10.0 * 300.0) / 120.0
+  expect column.mean_of_top(1000, model_heat) == (140.0 * 100.0 + 60.0 * 300.0 + 3060.0) / 210.0
+  expect Column.open_water().mean_of_top(1000, model_heat) is none
 }
 
 test "cold freezes the top slush first" {

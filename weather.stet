@@ -61,13 +61,17 @@ const lake_bed_heat = 2.0
 const calm_transfer = 10.0
 const wind_transfer = 4.0
 
-table share_of_sun_absorbed(surface: Material?) -> F64 {
-  none             => 0.9
-  some(:black_ice) => 0.7
-  some(:slush)     => 0.6
-  some(:snow_ice)  => 0.5
-  some(:snow)      => 0.15
+table percent_of_sun_absorbed(material: Material) -> Int {
+  :black_ice => 70
+  :slush     => 60
+  :snow_ice  => 50
+  :snow      => 15
 }
+
+const percent_absorbed_by_water = 90.0
+
+// The sun gets through thin layers, so all those in the top centimetre count. That's a guess.
+const sunlit_depth = 10_000
 
 // Takes a column through an hour whose readings are all in range. While the pump is on, it brings
 // the column `pump_warmth` watts per square metre for each degree of the bottom water.
@@ -85,7 +89,7 @@ pub inline fn Hour.act_on(self, edit column: Column, pump_warmth: F64) {
   snowfall = @snowfall()
   column.add_snow(snowfall)
 
-  from_air = @heat_from_air(column.surface())
+  from_air = @heat_from_air(column)
   var from_water: Int = @heat_from_water(pump_warmth)
   if column.is_open() {
     // Open water takes the air's warmth itself, and snow that falls in chills it as it melts.
@@ -115,11 +119,18 @@ fn Hour.snowfall(self) -> Micrometres {
 
 fn Hour.transfer(self) -> F64 { calm_transfer + wind_transfer * @wind_metres_per_second }
 
-// Returns the joules per square metre that the air and the sun would give to a surface at its
-// melting point. It's negative in a frost.
-fn Hour.heat_from_air(self, surface: Material?) -> Int {
-  sun = @sun_watts_per_square_metre * share_of_sun_absorbed(surface)
-  whole((@transfer() * @air_celsius + sun) * seconds_per_hour)
+// Returns the joules per square metre that the air and the sun would give to a column whose
+// surface is at its melting point. It's negative in a frost.
+fn Hour.heat_from_air(self, column: Column) -> Int {
+  whole((@transfer() * @air_celsius + @sun_absorbed_by(column)) * seconds_per_hour)
+}
+
+// In watts per square metre. Most of a winter's hours are dark, and those skip the layers.
+fn Hour.sun_absorbed_by(self, column: Column) -> F64 {
+  if @sun_watts_per_square_metre == 0.0 { return 0.0 }
+
+  percent = column.mean_of_top(sunlit_depth, percent_of_sun_absorbed) else percent_absorbed_by_water
+  @sun_watts_per_square_metre * (percent / 100.0)
 }
 
 // How many times less heat the highest liquid water loses than a bare surface would. That grows as

@@ -48,6 +48,27 @@ test "the current passes under the dock" {
   expect lake.profile_at(1.5, 4.0).hazard == :thinned_ice
 }
 
+// A week's pumping beside a wall at 45 degrees, which is this wide from west to east.
+fn lake_with_wall(width: F64) -> Lake {
+  wall: List<Point> = [at(12.3, 0.0), at(-2.7, 15.0), at(-2.7 + width, 15.0), at(12.3 + width, 0.0)]
+  shore = [at(500.0, 0.0), at(500.0, 800.0), at(-500.0, 800.0), at(-500.0, 0.0)]
+  hour = Hour { ..pumping_at(-5.0), wind_metres_per_second: 3.0 }
+  lake_after(168, hour, Site { ..example_site(), shoreline: wall + shore })
+}
+
+// Straight across, they're 28 and 35 cm wide.
+test "a thin slanting wall turns the current as a thicker one does" {
+  (thin, thick) = (lake_with_wall(0.4), lake_with_wall(0.5))
+  for lake in [thick, thin] {
+    expect lake.profile_at(-13.0, 9.0).hazard == :thinned_ice
+    expect lake.profile_at(8.0, 5.5).hazard == :untested_ice
+    expect lake.profile_at(8.0, 5.5).total == 185_485
+  }
+
+  listed = Set.of(thin.thinned_ice().map(thinned => thinned.square))
+  expect thick.thinned_ice().count(thinned => not listed.has(thinned.square)) < 100
+}
+
 test "a bad hour is named, and the good ones before it don't pass" {
   var lake = Lake.new(small_site())
   expect lake.pass_hours([hour_at(-10.0), hour_at(-100.0)]) fails BadHour { hour: 1, reading: :air }

@@ -77,6 +77,21 @@ test "the water goes around a spit, and not across it" {
   expect 0.0 < around[behind] < around[at(-2.0, 0.0).square()] / 2.0
 }
 
+// A program got these corners by turning a wall of 25 cm through 360 degrees. Each face runs along
+// a column of squares' centres, and rounding puts it now on one side of them and now on the other.
+test "rounding doesn't open a gap in a wall of just 25 cm" {
+  wall: List<Point> = [
+    at(0.37500000000004896, -199.875),
+    at(0.3749999999999993, 3.125),
+    at(0.6249999999999992, 3.125),
+    at(0.625000000000049, -199.875),
+  ]
+
+  shore = [at(200.0, -199.875), at(200.0, 200.0), at(-200.0, 200.0), at(-200.0, -199.875)]
+  warmth = warmth_by_square(Site { ..open_lake(4.0, none), shoreline: wall + shore })
+  expect warmth.has(at(1.0, 3.0).square()) and not warmth.has(at(1.0, -1.0).square())
+}
+
 fn metres_between(a: Point, b: Point) -> F64 {
   ((a.east - b.east).powi(2) + (a.north - b.north).powi(2)).sqrt()
 }

@@ -147,6 +147,85 @@ test "an aimed pump's water also gets as far behind a spit as a taut string woul
   }
 }
 
+type Width = Int where 25 <= it <= 50
+type Gap = Int where 20 <= it <= 300
+type Overhang = Int where 0 <= it <= 300
+
+// A straight wall beside the pump of `open_lake`. It comes from far away, runs in the direction
+// `degrees`, passes the pump at `gap` and ends `overhang` further on. Lengths are in centimetres.
+data Wall { degrees: Heading, is_on_left: Bool, width: Width, gap: Gap, overhang: Overhang }
+
+// Returns how far a point is from the pump along the wall, as `north`, and toward it, as `east`.
+fn Wall.seen_from_pump(self, point: Point) -> Point {
+  (east, north, angle) = (point.east - 0.125, point.north - 0.125, F64(@degrees).to_radians())
+  right = east * angle.cos() - north * angle.sin()
+  at(if @is_on_left { -right } else { right }, east * angle.sin() + north * angle.cos())
+}
+
+fn Wall.on_map(self, seen: Point) -> Point {
+  (right, angle) = (if @is_on_left { -seen.east } else { seen.east }, F64(@degrees).to_radians())
+  at(
+    0.125 + right * angle.cos() + seen.north * angle.sin(),
+    0.125 - right * angle.sin() + seen.north * angle.cos(),
+  )
+}
+
+// Returns the two corners of its end, as they're seen from the pump.
+fn Wall.end(self) -> (Point, Point) {
+  north = F64(@overhang) / 100.0
+  (at(F64(@gap) / 100.0, north), at(F64(@gap + @width) / 100.0, north))
+}
+
+fn Wall.shoreline(self) -> List<Point> {
+  (near, far) = @end()
+  wall: List<Point> = [at(near.east, -200.0), near, far, at(far.east, -200.0)]
+  shore = [at(200.0, -200.0), at(200.0, 200.0), at(-200.0, 200.0), at(-200.0, -200.0)]
+  (wall + shore).map(corner => @on_map(corner))
+}
+
+// Returns the length of a taut string from the pump to a point in the lake.
+fn Wall.metres_around(self, point: Point) -> F64 {
+  (pump, to) = (at(0.0, 0.0), @seen_from_pump(point))
+  (near, far) = @end()
+  is_in_sight = to.east < near.east + 0.001 or to.north * near.east >= near.north * to.east
+  if is_in_sight { return metres_between(pump, to) }
+
+  bend = if to.north >= near.north { near } else { far }
+  metres_between(pump, near) + metres_between(near, bend) + metres_between(bend, to)
+}
+
+// The water should cover the squares with the shortest strings. It goes from centre to centre, so
+// it may cut the wall's end by a square, or go wide of it by a square on each of its three sides.
+fn compare_with_string(wall: Wall, heading: F64?) {
+  site = Site { ..open_lake(4.0, heading), shoreline: wall.shoreline() }
+  warmth = warmth_by_square(site)
+  nearby = grid.squares_inside(rectangle(-14.0, -14.0, 14.0, 14.0))
+  squares = nearby.filter(square => site.is_in_lake(square))
+  strings = squares.map(square => {
+    metres = wall.metres_around(square.centre())
+    heading.map(degrees => aimed_metres(metres, square.centre(), degrees)) else metres
+  })
+
+  expect squares.count(square => warmth.has(square)) == 80 * 16
+  longest = strings.sorted_by(metres => metres)[80 * 16 - 1]
+  for index, square in squares {
+    if strings[index] > longest + 0.5 { expect not warmth.has(square) }
+    if strings[index] < longest - 1.0 { expect warmth.has(square) }
+  }
+}
+
+test "the water gets as far around any wall as a taut string would" (wall: Wall, aim: Heading?) {
+  compare_with_string(wall, aim.map(degrees => F64(degrees)))
+}
+
+// Generated walls seldom line up with the squares, which is when they take up the fewest.
+test "that goes for the thinnest walls along a row, a column or a diagonal, wherever they stand" {
+  degrees = each(0..=8) * 45
+  gap = each(25, 34, 43, 50, 75)
+  wall = Wall { degrees, is_on_left: each(false, true), width: 25, gap, overhang: 300 }
+  compare_with_string(wall, each(none, F64(degrees)))
+}
+
 // A straight front that's 10 squares from (0, 0) is nearer to some of the squares around that.
 test "marching carries a straight front exactly, at any angle" {
   angle = F64(each(0..24) * 15).to_radians()

@@ -154,7 +154,10 @@ fn route_to(square: Square, start: Square, aim: F64?, settled: Map<Square, Route
     square.moved(0, -north.sign())
   }
 
+  // A thin wall's squares may only touch at a corner, and the water can't slip between them.
+  beside = [square.moved(-east.sign(), 0), square.moved(0, -north.sign())]
   is_direct = [slanting, straight].all(back => settled.get(back)?.is_direct == true)
+    and beside.any(back => settled.has(back))
   distance = if is_direct {
     F64(east * east + north * north).sqrt()
   } else {

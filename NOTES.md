@@ -13,12 +13,14 @@
 10. No allowed choice of a day's pump hours beats the one that's planned.
 11. Asking for a plan never changes the lake.
 12. A trace of snow changes the sun's melting by only a trace.
+13. The current gets behind a wall of 25 cm or more only by going around it.
 
 ## Other rules
 - The C program supplies the hole's outline, along with the shoreline and the dock's.
 - The dock stands on posts, and water passes under it. A solid pier has to be drawn as part of the shoreline.
 - Squares are 25 cm wide, so a wall has to be drawn at least that wide to stop the current.
 - A square is land, dock or water according to its centre. So a spit narrower than 25 cm may be missed, and a point within 18 cm of the shore or the dock may be put on the wrong side.
+- A corner that's within 9 nanometres of a row or a column of squares' centres counts as on it, so that rounding can't open a gap in a wall.
 - The dock counts as land where it's outside the shoreline.
 - A hole or a dock is refused if two of its sides cross, which means that they pass through each other at a point that's an end of neither. Sides may touch or lie along each other, and a corner may be given twice.
 - A corner counts as on a side if the rounding of its coordinates could account for the gap. So one that's typed in decimals can touch a slanting side.

@@ -52,20 +52,34 @@ pub fn Square.surroundings(self) -> [Square; 8] {
   ]
 }
 
+// How far rounding may have moved a corner that a program has worked out, in metres.
+const rounding = 4.0 * F64.epsilon() * max_coordinate
+
 // Says whether a point is inside a polygon, by counting the edges that are due east of it.
 pub fn encloses(polygon: [Point], point: Point) -> Bool {
   var from = polygon.last() else return false
   var is_inside = false
   for to in polygon {
-    if (from.north > point.north) != (to.north > point.north) {
-      along = (point.north - from.north) / (to.north - from.north)
-      if point.east < from.east + along * (to.east - from.east) { is_inside = not is_inside }
+    if (from.north > point.north + rounding) != (to.north > point.north + rounding) {
+      (a, b) = (from.lined_up_with(point), to.lined_up_with(point))
+      along = (point.north - a.north) / (b.north - a.north)
+      if point.east < a.east + along * (b.east - a.east) { is_inside = not is_inside }
     }
 
     from = to
   }
 
   is_inside
+}
+
+// Puts a corner due north, south, east or west of a point, if it only misses that by rounding.
+// Otherwise a wall that's one square wide could fall between two lines of centres.
+fn Point.lined_up_with(self, point: Point) -> Point {
+  Point { east: snapped(@east, point.east), north: snapped(@north, point.north) }
+}
+
+fn snapped(metres: F64, line: F64) -> F64 {
+  if line - rounding <= metres <= line + rounding { line } else { metres }
 }
 
 // Returns the southwest and northeast corners of the box around a polygon that isn't empty.

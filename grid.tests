@@ -26,6 +26,15 @@ test "a polygon's squares are those whose centres it encloses" {
   expect squares_inside(rectangle(-0.2, 0.1, 0.1, 0.2)) == [Square { x: -1, y: 0 }]
 }
 
+test "a polygon has the same squares if rounding has moved its corners off their centres" {
+  origin = each(0.0, 6_900_000.0)
+  exact = rectangle(origin + 0.125, origin + 0.125, origin + 0.375, origin + 0.875)
+  slips = [0, 1, 2, 3].map(_ => each(-1e-9, 1e-9))
+  moved = List.filled_by(4, i => at(exact[i].east + slips[i], exact[i].north + slips[(i + 1) % 4]))
+  expect squares_inside(exact).size == 3
+  expect squares_inside(moved) == squares_inside(exact)
+}
+
 test "the map stretches 10,000 km each way, and no further" {
   (east, north) = each((1.0, 0.0), (0.0, 1.0), (-1.0, 0.0), (0.0, -1.0))
   expect at(east * 1e7, north * 1e7).is_on_map()

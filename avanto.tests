@@ -141,15 +141,32 @@ test "the opening shrinks in a harder frost, and grows with warmer water" {
   expect cold < lake.open_area() < mild
 }
 
-test "in steady snow the opening stays small and nearly steady" {
+// Expects the opening to be the same after each of some hours, and returns its area.
+fn Lake.steady_area(edit self, count: Size, hour: Hour) -> F64 {
+  @pass_hours([hour])
+  first = @opening()
+  for _ in 1..count {
+    @pass_hours([hour])
+    expect @opening() == first
+  }
+
+  @open_area()
+}
+
+test "in steady snow the opening stays small and steady" {
   dry = Hour { ..pumping_at(-3.0), wind_metres_per_second: 3.0 }
   var lake = lake_after(72, dry, example_site())
   expect lake.open_area() == 32.0625
+  expect 12.5 <= lake.steady_area(48, Hour { ..dry, precipitation_millimetres: 2.0 }) <= 13.0
+}
 
-  for _ in 0..48 {
-    lake.pass_hours([Hour { ..dry, precipitation_millimetres: 2.0 }])
-    expect 12.0 <= lake.open_area() <= 17.0
-  }
+test "in snow and wind, a large pump's opening is what it can keep open" {
+  set_time_limit(120s)
+  dry = Hour { ..pumping_at(-8.0), wind_metres_per_second: 8.0 }
+  pump = site.Pump { ..club().pump, litres_per_second: 100.0 }
+  var lake = lake_after(72, dry, Site { ..example_site(), pump })
+  expect lake.open_area() == 124.4375
+  expect 50.0 <= lake.steady_area(240, Hour { ..dry, precipitation_millimetres: 2.0 }) <= 53.0
 }
 
 // Returns the undisturbed layers after some hours of spring sun at 0 degrees.

@@ -105,6 +105,17 @@ pub inline fn Hour.act_on(self, edit column: Column, pump_warmth: F64) {
   column.flood()
 }
 
+// Rule 14. If an hour freezes a square's open water, no such hour opens it again, whatever has come
+// to cover it since.
+pub fn stays_frozen_over(hour: Hour, pump_warmth: F64, take cover: Column) -> Bool {
+  claim result
+
+  var water = Column.open_water()
+  hour.act_on(edit water, pump_warmth)
+  hour.act_on(edit cover, pump_warmth)
+  water.is_open() or not cover.is_open()
+}
+
 // Returns the depth of the new snow, once it has settled.
 fn Hour.snowfall(self) -> Micrometres {
   // Precipitation is snow at 1 degree or colder, and rain otherwise.

@@ -322,6 +322,9 @@ fn compare_with_budget(hour: Hour, pump_warmth: F64) {
     // Up to a micrometre of ice is lost to rounding at the top, and another at the bottom.
     error = joules_to_melt(after.layers()) - budget_after(hour, before.layers(), pump_warmth)
     expect error.abs() <= 2.0 * 306.0
+
+    // If open water would freeze, then no cover gives way to it.
+    if budget_after(hour, [], pump_warmth) > 307.0 { expect not after.is_open() }
   }
 }
 
@@ -343,6 +346,25 @@ test "ordinary winter hours agree with a plain heat budget" {
   }
 
   compare_with_budget(hour, 40.0)
+}
+
+// The pump's warmth goes from too little to keep any of these open, to enough for them all.
+test "in steady weather, a square that has frozen over stays closed" {
+  hour = Hour {
+    ..pumping_at(each(-20.0, -8.0, -1.0)),
+    wind_metres_per_second: each(0.0, 8.0, 30.0),
+    sun_watts_per_square_metre: each(0.0, 300.0),
+    precipitation_millimetres: each(0.0, 0.1, 2.0),
+  }
+
+  for pump_warmth in 0..1000 by 5 {
+    var column = Column.open_water()
+    for _ in 0..12 {
+      was_open = column.is_open()
+      hour.act_on(edit column, F64(pump_warmth))
+      expect was_open or not column.is_open()
+    }
+  }
 }
 
 type Trace = Int where 1 <= it <= 30

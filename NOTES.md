@@ -14,6 +14,7 @@
 11. Asking for a plan never changes the lake.
 12. A trace of snow changes the sun's melting by only a trace.
 13. The current gets behind a wall of 25 cm or more only by going around it.
+14. While the weather and the pump stay the same, a square that has frozen over stays closed until it's chopped. No hour opens a covered square if open water on that square would freeze in it.
 
 ## Other rules
 - The C program supplies the hole's outline, along with the shoreline and the dock's.

@@ -76,7 +76,8 @@ const sunlit_depth = 10_000
 // Takes a column through an hour whose readings are all in range. While the pump is on, it brings
 // the column `pump_warmth` watts per square metre for each degree of the bottom water.
 //
-// This and `freeze_slush` are inlined because `pass_hours` takes 15% longer otherwise.
+// This, `exchange_heat` and `freeze_slush` are inlined because `pass_hours` takes 15% longer
+// otherwise.
 pub inline fn Hour.act_on(self, edit column: Column, pump_warmth: F64) {
   // Rule 3. If the hour has made slush, then the load holds all that's below the snow under water.
   claim if column.exact_slush() > (old column).exact_slush() {
@@ -85,6 +86,28 @@ pub inline fn Hour.act_on(self, edit column: Column, pump_warmth: F64) {
 
   // And no hour leaves dry snow under the waterline.
   claim column.depth_of_snow_under_water() < 1000
+
+  was_open = column.is_open()
+  @exchange_heat(edit column, pump_warmth)
+
+  // Rule 14. Snow can shield a cover from the frost until the water has melted it all. If the bare
+  // water would freeze in this weather, the square ends the hour with a micrometre of new ice.
+  if column.is_open() and not was_open and @freezes_open_water(pump_warmth) {
+    column.grow_black_ice(Material.black_ice.heat_to_melt)
+  }
+
+  column.flood()
+}
+
+fn Hour.freezes_open_water(self, pump_warmth: F64) -> Bool {
+  var water = Column.open_water()
+  @exchange_heat(edit water, pump_warmth)
+  not water.is_open()
+}
+
+// Gives a column the hour's snow, and melts or freezes it from above and below.
+inline fn Hour.exchange_heat(self, edit column: Column, pump_warmth: F64) {
+  claim column.exact_slush() <= (old column).exact_slush()
 
   snowfall = @snowfall()
   column.add_snow(snowfall)
@@ -101,8 +124,6 @@ pub inline fn Hour.act_on(self, edit column: Column, pump_warmth: F64) {
   frost = if from_air < 0 { @freeze_slush(edit column, -from_air) } else { 0.0 }
   cold = @damping(column).net_cold(frost, F64(from_water))
   if cold < 0 { column.melt_from_below(-cold) } else { column.grow_black_ice(cold) }
-
-  column.flood()
 }
 
 // Rule 14. If an hour freezes a square's open water, no such hour opens it again, whatever has come

@@ -348,6 +348,17 @@ test "ordinary winter hours agree with a plain heat budget" {
   compare_with_budget(hour, 40.0)
 }
 
+// The air takes 336 W/m2 from open water, and melting the snow takes 185. The water brings 452.
+test "a cover that melts away while open water would freeze leaves a micrometre of black ice" {
+  hour = Hour { ..pumping_at(-8.0), wind_metres_per_second: 8.0, precipitation_millimetres: 2.0 }
+  cover = each(covered(500, 0), flooded_skin(400, 0))
+  expect after_hours(1, hour, Column.open_water(), 150.0).total() > 500
+  expect after_hours(1, hour, cover, 150.0) == covered(1, 0)
+
+  // With 542 W/m2, the water would stay open.
+  expect after_hours(1, hour, cover, 180.0).is_open()
+}
+
 // The pump's warmth goes from too little to keep any of these open, to enough for them all.
 test "in steady weather, a square that has frozen over stays closed" {
   hour = Hour {

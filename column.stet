@@ -136,7 +136,7 @@ fn add_layer(edit layers: List<Layer>, material: Material, thickness: Micrometre
 
 // Returns the mean of some value over the top `depth` of the column, with each layer counted by its
 // thickness there. A thinner column gives the mean of all of it, and open water gives none.
-pub inline fn Column.mean_of_top(self, depth: Micrometres, value_of: fn(Material) -> Int) -> F64? {
+pub fn Column.mean_of_top(self, depth: Micrometres, value_of: fn(Material) -> Int) -> F64? {
   var left: Micrometres = depth
   var sum = value_of(:snow) * count_off(@snow, edit left)
   for flood in reverse @floods {

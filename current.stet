@@ -100,7 +100,8 @@ type Route { to: Square, distance: F64, arrival: F64, is_direct: Bool }
 // This is the fast marching method. It only steps between squares that share a side, so it can't
 // cross land, and yet its fronts are round.
 fn first_reached(site: Site, count: Size) -> List<Square> {
-  claim result.size <= count and is_waterway(site, result)
+  claim result.size <= count
+  claim is_waterway(site, result)
 
   // No square is listed twice.
   claim every at in 0..result.size { not result[..at].has(result[at]) }
@@ -117,7 +118,8 @@ fn first_reached(site: Site, count: Size) -> List<Square> {
     invariant is_waterway(site, settled.keys())
     invariant every next in front.items() { can_enter(site, settled.keys(), next.to) }
     invariant every square, answer in is_in_lake { answer == site.is_in_lake(square) }
-    invariant settled.size <= count and Site.is_in_lake.calls.size <= 8 * settled.size
+    invariant settled.size <= count
+    invariant Site.is_in_lake.calls.size <= 8 * settled.size
 
     if settled.has(route.to) { continue }
     settled[route.to] = route
@@ -129,6 +131,8 @@ fn first_reached(site: Site, count: Size) -> List<Square> {
 
       if settled.has(square) or not square.neighbours().any(next => settled.has(next)) { continue }
       if is_in_lake.get_or_insert_by(square, () => site.is_in_lake(square)) {
+        prove any next in square.neighbours() { settled.has(next) and share_a_side(next, square) }
+        prove can_enter(site, settled.keys(), square)
         front.push(route_to(square, start, aim, settled), is_sooner)
       }
     }
@@ -141,6 +145,8 @@ fn is_sooner(a: Route, b: Route) -> Bool { a.arrival < b.arrival }
 
 // Marching makes most routes a little too long, so a direct one is measured exactly.
 fn route_to(square: Square, start: Square, aim: F64?, settled: Map<Square, Route>) -> Route {
+  claim result.to == square
+
   east = square.x - start.x
   north = square.y - start.y
 

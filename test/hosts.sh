@@ -46,6 +46,8 @@ refuses() {
 
 refuses '-6 -3 200 40 0 3.2' 'day 1: the wind is out of range'
 refuses '-6 -3 2 40 0' 'day 1: expected six numbers'
+refuses '-6 -3 2 40 0.3.2' 'day 1: expected six numbers'
+refuses '-6-3 2 40 0 3.2' 'day 1: expected six numbers'
 refuses '\0000-6 -3 2 40 0 3.2' 'day 1: expected six numbers'
 refuses "$(printf '%-300s%s' '-6 -3 2 40 0 3.2' '-6 -3 2 40 0 3.2')" 'day 1: expected six numbers'
 
@@ -104,6 +106,7 @@ head -n 4 dist/planned.out | diff - dist/refused.out
 for count in 0 2 23 25 1000; do refuses "$weather$(prices $count 1000)" "day 1: $miscounted"; done
 refuses '-6 -3 2 40 0' "day 1: $miscounted"
 refuses "$weather-150" "day 1: $miscounted"
+refuses '-6 -3 2 40 0.3.2 1000' "day 1: $miscounted"
 refuses '-3 -9 2 40 0 3.2 50001' 'day 1: the low is above the high'
 refuses '-6 -3 200 40 0 3.2 50001' 'day 1: the wind is out of range'
 for before in 0 23; do

@@ -114,10 +114,29 @@ for before in 0 23; do
     refuses "$weather$(prices $before 1000) $price" 'day 1: the price is out of range'
   done
 
-  for price in 10.5 1000.0 1,000 1e3 10-5 - nan cheap; do
+  for price in 10.5 1000.0 1,000 1e3 - nan cheap; do
     refuses "$weather$(prices $before 1000) $price" "day 1: the price isn't a whole number"
   done
 done
+
+# Prints a line of as many numbers as it's told to, in which the one at a position is something else.
+numbers_with() { echo "$(prices $(($2 - 1)) 1) $3$(prices $(($1 - $2)) 1)"; }
+
+# Two numbers that run together are refused anywhere in a line, whether they'd count as one or as two.
+for pair in 1-0 1+1 1.0.1 1..1 1e0.1 1e0+1; do
+  for count in 5 6 7 29 30; do
+    for position in $(seq "$count"); do
+      line=$(numbers_with "$count" "$position" "$pair")
+      arguments='plan 750 25'
+      refuses "$line" "day 1: $miscounted"
+      arguments='18 7'
+      if [ "$count" -le 6 ]; then refuses "$line" 'day 1: expected six numbers'; fi
+    done
+  done
+done
+
+# Any white space will keep them apart, and a number may have a sign, a point or an exponent.
+printf ' -5.\t-5e0\v+2\f40 \r .0  32e-1' | dist/club 18 7 | diff dist/one_day.out -
 
 # A cost may be below 0, a small pump's energy isn't rounded away, and the ranges include their ends.
 test "$(planned 750 0 "$weather\t-150 \r")" = \

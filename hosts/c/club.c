@@ -164,24 +164,42 @@ static bool read_whole(const char *text, int64_t low, int64_t high, int64_t *num
   return end != text && !*end && low <= *number && *number <= high;
 }
 
-// Returns the rest of the line, or NULL if it doesn't start with six numbers.
-static const char *read_weather(const char *line, Day *day) {
+// Returns the rest of the text, or NULL if it doesn't start with a number.
+static const char *read_number(const char *text, double *number) {
   int size;
-  int count = sscanf(line, "%lf %lf %lf %lf %lf %lf%n", &day->low, &day->high, &day->wind, &day->noon_sun,
-                     &day->precipitation, &day->bottom_water, &size);
-  return count == 6 ? line + size : NULL;
+  return sscanf(text, "%lf%n", number, &size) == 1 ? text + size : NULL;
+}
+
+static bool is_end_of_word(const char *text) { return !*text || isspace((unsigned char)*text); }
+
+// Says whether the text starts with two numbers that have no white space between them.
+static bool runs_together(const char *text) {
+  double number;
+  const char *rest = read_number(text, &number);
+  return rest && !is_end_of_word(rest) && read_number(rest, &number);
+}
+
+// Returns the rest of the line, or NULL if its first six words aren't one number each.
+static const char *read_weather(const char *line, Day *day) {
+  double *numbers[] = {&day->low, &day->high, &day->wind, &day->noon_sun, &day->precipitation, &day->bottom_water};
+  for (size_t i = 0; i < COUNT(numbers); i++) {
+    line = read_number(line, numbers[i]);
+    if (!line || !is_end_of_word(line)) return NULL;
+  }
+
+  return line;
 }
 
 // Reads the weather and a price for each hour. Returns NULL, or else what's wrong with the line.
 static const char *read_priced_day(const char *line, Day *day, int64_t prices[HOURS_PER_DAY]) {
   const char *miscounted = "expected six numbers, and then 1 or 24 prices";
   const char *rest = read_weather(line, day);
-  if (!rest || !isspace((unsigned char)*rest)) return miscounted;
+  if (!rest) return miscounted;
 
   int count = 0;
   bool are_whole = true;
   while (*(rest += strspn(rest, SPACES))) {
-    if (count == HOURS_PER_DAY) return miscounted;
+    if (count == HOURS_PER_DAY || runs_together(rest)) return miscounted;
 
     char *end;
     prices[count++] = strtoll(rest, &end, 10);

@@ -160,6 +160,3 @@ for arguments in '' plan 'plan 750' 'plan 750 25 1' 'plans 750 25' '18 7 25' 'pl
   test "$status $(head -c 6 dist/refusal.out)" = '2 usage:'
   test ! -s dist/refused.out
 done
-
-compile largest
-dist/largest

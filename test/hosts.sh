@@ -71,6 +71,15 @@ for low in $temperatures; do
   done
 done
 
+# No hour is warmer than the day's high. So at 1 degree it snows all day, and 50 is in range.
+for high in 0.9999999 1; do
+  test "$(lake_after 1 "-1.2 $high 2 0 24 3.2")" = 'black ice 14.9, slush 2.5, snow ice <0.1, snow 5.0'
+done
+
+echo '-14.4 50 2 40 0 3.2' | dist/club 18 7 > dist/warm.out
+grep -q '^  1 ' dist/warm.out
+refuses '-14.4 50.1 2 40 0 3.2' 'day 1: the air temperature is out of range'
+
 # It fails if it can't read the weather, or can't write its report.
 status=0
 dist/club 18 7 < hosts > dist/unread.out 2> dist/refusal.out || status=$?

@@ -11,6 +11,9 @@ compile() {
 compile tests
 dist/tests
 
+compile club_tests
+dist/club_tests
+
 compile club
 dist/club 18 7 < hosts/c/january.txt > dist/january.out
 diff hosts/c/january.expected dist/january.out
@@ -69,6 +72,11 @@ for low in $temperatures; do
       *) echo "$day" | dist/club 18 7 > /dev/null ;;
     esac
   done
+done
+
+# A low or a high that isn't a number is out of range too.
+for temperatures in 'nan 4' '-9 nan'; do
+  refuses "$temperatures 2 40 0 3.2" 'day 1: the air temperature is out of range'
 done
 
 # No hour is warmer than the day's high. So at 1 degree it snows all day, and 50 is in range.

@@ -45,7 +45,7 @@
 - Chopping takes one volunteer a minute for each square metre, and a minute for each 20 kg. Each of the two is rounded up to a whole minute. What's lifted out is carried off the ice.
 - The pump's reach and the chopping rates are guesses.
 - The club's program needs white space between a line's numbers. Two that run together get the message for a wrong count of numbers. That goes for prices too, such as `10-5`.
-- The club's program refuses a day whose low is above its high, before it looks at any reading's range. The two may be equal.
+- The club's program refuses a day whose low is above its high, before it looks at any reading's range. The two may be equal. No hour is warmer than the day's high or colder than its low.
 - A plan keeps the hours that are set on or off. Of a day's free hours, it pumps in none, or in all from one to the same or a later one.
 - The choices within the chopping limit compete, or if there's none, those with the fewest minutes. The cheapest wins, with a price below 0 counted as 0. Ties go to the fewest pumped hours, then the fewest minutes, then the latest start.
 - Each day is chosen by itself, from the lake that the day before leaves. So a plan never pumps today to save money tomorrow.

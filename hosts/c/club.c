@@ -55,8 +55,13 @@ static bool is_pump_on(Schedule schedule, int clock) {
 static avanto_Hour hour_of(Day day, Schedule schedule, int clock) {
   double warmth = (1 + cos((clock - 14) * M_PI / 12)) / 2;
   double daylight = 9 < clock && clock < 15 ? cos((clock - 12) * M_PI / 6) : 0;
+
+  // Rounding can take this sum above the high, but never below the low. fmin would hide a NaN.
+  double air = day.low + (day.high - day.low) * warmth;
+  if (air > day.high) air = day.high;
+
   return (avanto_Hour){
-      .air_celsius = day.low + (day.high - day.low) * warmth,
+      .air_celsius = air,
       .wind_metres_per_second = day.wind,
       .sun_watts_per_square_metre = day.noon_sun * daylight,
       .precipitation_millimetres = day.precipitation / HOURS_PER_DAY,

@@ -12,7 +12,7 @@
 9. A plan comes true. If the forecast is right and the club follows it, every morning's work, opening and thinned ice are exactly as planned. That goes for a plan that's made after a change of pump too.
 10. No allowed choice of a day's pump hours beats the one that's planned.
 11. Asking for a plan never changes the lake.
-12. A trace of snow changes the sun's melting by only a trace.
+12. A trace of snow changes the sun's melting by only a trace. On a mere film of ice, even a dusting is much of the column, and so counts for more than a trace.
 13. The current gets behind a wall of 25 cm or more only by going around it.
 14. While the weather and the pump stay the same, a square that has frozen over stays closed until it's chopped. No hour opens a covered square if open water on that square would freeze in it.
 

@@ -57,19 +57,25 @@ const rounding = 4.0 * F64.epsilon() * max_coordinate
 
 // Says whether a point is inside a polygon, by counting the edges that are due east of it.
 pub fn encloses(polygon: [Point], point: Point) -> Bool {
-  var from = polygon.last() else return false
-  var is_inside = false
-  for to in polygon {
-    if (from.north > point.north + rounding) != (to.north > point.north + rounding) {
-      (a, b) = (from.lined_up_with(point), to.lined_up_with(point))
-      along = (point.north - a.north) / (b.north - a.north)
-      if point.east < a.east + along * (b.east - a.east) { is_inside = not is_inside }
-    }
+  last = polygon.last() else return false
+  level = point.north + rounding
+  var is_inside = false, is_north = last.north > level
+  for at, to in polygon {
+    if (to.north > level) == is_north { continue }
 
-    from = to
+    is_north = not is_north
+    from = if at == 0 { last } else { polygon[at - 1] }
+    if passes_east_of(point, from, to) { is_inside = not is_inside }
   }
 
   is_inside
+}
+
+// The edge has to have one end north of the point, and one that isn't.
+fn passes_east_of(point: Point, start: Point, end: Point) -> Bool {
+  (from, to) = (start.lined_up_with(point), end.lined_up_with(point))
+  along = (point.north - from.north) / (to.north - from.north)
+  point.east < from.east + along * (to.east - from.east)
 }
 
 // Puts a corner due north, south, east or west of a point, if it only misses that by rounding.

@@ -115,6 +115,8 @@ fn first_reached(site: Site, count: Size) -> List<Square> {
   var settled = Map<Square, Route>(), front = Heap<Route>(), is_in_lake = Map<Square, Bool>()
   front.push(Route { to: start, distance: 0.0, arrival: 0.0, is_direct: true }, is_sooner)
   while settled.size < count and front.pop(is_sooner) is some(route) {
+    // The settled squares are a waterway, and any on the front could extend it. The proof holds
+    // with fewer invariants than these two loops have, but only after a long search.
     invariant is_waterway(site, settled.keys())
     invariant every next in front.items() { can_enter(site, settled.keys(), next.to) }
     invariant every square, answer in is_in_lake { answer == site.is_in_lake(square) }
@@ -125,12 +127,14 @@ fn first_reached(site: Site, count: Size) -> List<Square> {
     settled[route.to] = route
 
     for at, square in route.to.surroundings() {
+      // The same holds as each square around is looked at.
       invariant every next in front.items() { can_enter(site, settled.keys(), next.to) }
       invariant every known, answer in is_in_lake { answer == site.is_in_lake(known) }
       invariant Site.is_in_lake.calls.size <= 8 * (settled.size - 1) + at
 
       if settled.has(square) or not square.neighbours().any(next => settled.has(next)) { continue }
       if is_in_lake.get_or_insert_by(square, () => site.is_in_lake(square)) {
+        // It passed the test above, so it shares a side with a settled square.
         prove any next in square.neighbours() { settled.has(next) and share_a_side(next, square) }
         prove can_enter(site, settled.keys(), square)
         front.push(route_to(square, start, aim, settled), is_sooner)

@@ -27,7 +27,6 @@ export fn Lake.change_pump(edit self, pump: Pump) fails SiteProblem {
   site = Site { ..@site, pump }
   var patches = patches_for(site, current.warmth_by_square(site), @undisturbed)
   spec fresh = patches
-  prove every square, _ in @patches { site.ground_at(square) is :water }
   for square, patch in @patches {
     invariant every other, _ in fresh { patches.has(other) }
     invariant every other, now in patches {

@@ -118,6 +118,7 @@ fn try_runs_from(
 
   prove identical(no_run.hours(day), Run { start, end: start }.hours(day))
   for last in start..day.size {
+    // No run that has been tried so far beats the best.
     invariant best.is_best_before(start, last, first, day, limit)
 
     run = Run { start, end: last + 1 }

@@ -17,41 +17,33 @@
 14. While the weather and the pump stay the same, a square that has frozen over stays closed until it's chopped. No hour opens a covered square if open water on that square would freeze in it.
 
 ## Other rules
-- The C program supplies the hole's outline, along with the shoreline and the dock's.
-- The dock stands on posts, and water passes under it. A solid pier has to be drawn as part of the shoreline.
-- Squares are 25 cm wide, so a wall has to be drawn at least that wide to stop the current.
-- A square is land, dock or water according to its centre. So a spit narrower than 25 cm may be missed, and a point within 18 cm of the shore or the dock may be put on the wrong side.
-- A corner that's within 9 nanometres of a row or a column of squares' centres counts as on it, so that rounding can't open a gap in a wall.
-- The dock counts as land where it's outside the shoreline.
-- A hole or a dock is refused if two of its sides cross, which means that they pass through each other at a point that's an end of neither. Sides may touch or lie along each other, and a corner may be given twice.
-- A corner counts as on a side if the rounding of its coordinates could account for the gap. So one that's typed in decimals can touch a slanting side.
-- Any other problem with a site is named before sides that cross, and the dock's sides before the hole's. Each refusal keeps its number in C.
-- Precipitation is snow at 1 °C or colder, and settles at once to 300 kg/m³. Rain and meltwater drain away, and make no slush.
-- Snow that falls in open water melts and chills it. The first ice is always black ice.
+
+### The site
+- The dock stands on posts, and water passes under it. It counts as land where it's outside the shoreline. A solid pier has to be drawn as part of the shoreline.
+- A square is land, dock or water according to its centre. So a spit narrower than 25 cm may be missed, and a point within 18 cm of the shore or the dock may be put on the wrong side. A corner that's within 9 nanometres of a row or a column of centres counts as on it.
+- Two sides cross if they pass through each other at a point that's an end of neither. So sides may touch or lie along each other, and a corner may be given twice. A corner counts as on a side if the rounding of its coordinates could account for the gap.
+- Each of a site's refusals has a fixed number in C, so a new one goes at the end.
+
+### The ice
+- Rain and meltwater drain away. Snow that falls in open water melts and chills it, and the first ice is always black ice.
 - New ice insulates within the hour that it forms. Ice that's melting from below insulates as it did at the start of the hour, so it comes out a little thin.
-- Flooding happens at the end of each hour, and goes right up to the waterline. A first cover that's overloaded floods in its first hour.
+- Flooding happens at the end of each hour, so a first cover that's overloaded floods in its first hour. A crust thinner than 1 cm floats up on a new flood. A thicker one stays, and gets a new layer of slush on it.
 - Slush freezes from the top, and the black ice doesn't grow until all of it has frozen.
-- A crust thinner than 1 cm floats up on a new flood. A thicker one stays, and gets a new layer of slush on it.
-- Heat from below, whether the pump's or the lake bed's, melts slush and snow at the same cost as heat from above. It leaves the last micrometre of ice under them, melts them from the bottom up, and only then melts that micrometre and carries on upward. It starts on them as soon as only that micrometre is left, even if it couldn't have melted the micrometre.
-- A square with that one micrometre isn't open water. It floods, freezes, is judged thinned and is chopped like any other.
-- Ice that has as much solid ice and as much black ice as the undisturbed lake isn't thinned, however it's layered. It keeps its warning.
+- Heat from below melts slush and snow at the same cost as heat from above. As soon as only a micrometre of ice is left under them, it melts them from the bottom up. Only then does it melt that micrometre and carry on upward. Until then the square isn't open water, and it floods, freezes, is judged and is chopped like any other.
 - The lake bed gives all the ice 2 W/m². So fully loaded ice keeps sinking a little, and may show a film of slush a few micrometres thick.
+
+### The pump and the chopping
 - Each litre per second of the pump covers 20 m² before it sinks again. An aimed pump reaches three times as far ahead as behind.
 - The current starts and stops with the hour. Open water stores no heat, and the pump doesn't use up the warm bottom water.
-- A change of pump takes no time, so every square keeps its ice. From the next hour on, the current and its heat are those of a new site with that pump.
-- Ice that the pump has left behind, outside the hole and the current, is followed with none of its heat, and is forgotten once it has just the undisturbed lake's layers. That's looked at when the pump is changed, and at the end of each `pass_hours`.
-- A change to a different pump may reorder the thinned squares and the opening's outlines, since they follow the current's order, as on a new site.
-- A new pump is refused just as a new site's would be: for its position, then its flow, and then its heading.
+- The thinned squares and the opening's outlines follow the current's order, so a change to a different pump may reorder them.
 - Chopping takes one volunteer a minute for each square metre, and a minute for each 20 kg. Each of the two is rounded up to a whole minute. What's lifted out is carried off the ice.
-- The pump's reach and the chopping rates are guesses.
-- The club's program needs white space between a line's numbers. Two that run together get the message for a wrong count of numbers. That goes for prices too, such as `10-5`.
-- The club's program refuses a day whose low is above its high, before it looks at any reading's range. The two may be equal. No hour is warmer than the day's high or colder than its low.
-- A plan keeps the hours that are set on or off. Of a day's free hours, it pumps in none, or in all from one to the same or a later one.
-- The choices within the chopping limit compete, or if there's none, those with the fewest minutes. The cheapest wins, with a price below 0 counted as 0. Ties go to the fewest pumped hours, then the fewest minutes, then the latest start.
-- Each day is chosen by itself, from the lake that the day before leaves. So a plan never pumps today to save money tomorrow.
-- A day's cost is at the real prices, rounded up to a whole cent. The total adds up those rounded costs.
-- A bad request names its first problem: the power, the limit, the number of days, and then each day's length and its hours in turn. Within an hour, the order is air, wind, sun, precipitation, bottom water and price.
-- `club plan` shows the clock hour when the pump starts and the one when it stops, so `00-05` is five hours. Midnight is always `00`, as in `22-00`.
-- `club plan` takes its watts, minutes and prices as plain whole numbers, so `1000.0` is a bad price. Watts or minutes that are out of range get the usage message.
-- `club plan` checks a line's count of numbers, then that its prices are whole, then its low and high, and then the ranges.
-- `club plan` shows the total kWh exactly, with a third decimal if it needs one.
+
+### Plans
+- A day's allowed choices are to pump in none of its free hours, or in all from one to the same or a later one. Those within the chopping limit compete, or if there's none, those with the fewest minutes. The cheapest wins, with a price below 0 counted as 0. Ties go to the fewest pumped hours, then the fewest minutes, then the latest start.
+- A request is checked in this order: the power, the limit, the number of days, and then each day's length and its hours in turn. Within an hour, the order is air, wind, sun, precipitation, bottom water and price.
+
+### The club's program
+- It checks a line's count of numbers, then that any prices are whole, then that the low isn't above the high, and then the ranges. Two numbers with no white space between them, such as `10-5`, get the message for a wrong count.
+- A day's low and high may be equal. No hour is warmer than the high or colder than the low.
+- Watts, minutes and prices are plain whole numbers, so `1000.0` is a bad price. Watts or minutes that are out of range get the usage message.
+- A plan's report shows the clock hour when the pump starts and the one when it stops, so `00-05` is five hours. Midnight is always `00`, as in `22-00`. The total kWh is exact, with a third decimal if it needs one.

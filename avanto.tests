@@ -91,6 +91,14 @@ test "no ice is thinned until the pump has run" {
   expect lake_after(1, pumping_at(-10.0)).thinned_ice().size > 1000
 }
 
+test "thinned ice is listed in the order that the current reaches it" {
+  hour = Hour { ..pumping_at(-12.0), wind_metres_per_second: 3.0 }
+  thinned = lake_after(1, hour, example_site()).thinned_ice()
+  expect thinned.size == 6144
+  expect thinned[..5].map(listed => (listed.square.x, listed.square.y, listed.ice))
+    == [(0, 36, 73_954), (1, 36, 80_646), (0, 37, 83_782), (0, 35, 85_720), (-1, 36, 87_076)]
+}
+
 test "ice that has closed over the opening is listed as thinned" {
   var lake = lake_after(72, pumping_at(-5.0))
   square = at(0.0, 9.0).square()
@@ -158,6 +166,13 @@ test "in steady snow the opening stays small and steady" {
   var lake = lake_after(72, dry, example_site())
   expect lake.open_area() == 32.0625
   expect 12.5 <= lake.steady_area(48, Hour { ..dry, precipitation_millimetres: 2.0 }) <= 13.0
+}
+
+test "the film at the opening's rim is chopped like any ice" {
+  dry = Hour { ..pumping_at(-3.0), wind_metres_per_second: 3.0 }
+  var lake = lake_after(72, dry, example_site())
+  lake.pass_hours(List.filled(2, Hour { ..dry, precipitation_millimetres: 2.0 }))
+  expect lake.chop() == Chopping { square_metres: 0.875, thickest_ice: 1, kilograms: 1, minutes: 2 }
 }
 
 test "in snow and wind, a large pump's opening is what it can keep open" {

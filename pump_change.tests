@@ -131,6 +131,26 @@ test "thinned ice and open water that the pump leaves behind stay in the results
   expect lake.thinned_ice().filter(listed => listed.square.x > 0) == stopped.thinned_ice()
 }
 
+test "a pump that comes back finds its ice as if it had stayed, and been off" {
+  var lake = Lake.new(example_site()), stayed = Lake.new(example_site())
+  for (east, north) in [(0.0, 9.0), (60.0, 40.0), (0.0, 9.0)] {
+    lake.change_pump(pump_at(east, north))
+    lake.pass_night()
+    stayed.pass_night(is_pump_on: east == 0.0)
+  }
+
+  work = lake.chopping_work()
+  expect (work.square_metres, work.kilograms, work.minutes) == (10.375, 569, 40)
+  expect work == stayed.chopping_work()
+
+  near = lake.profile_at(0.0, 15.0)
+  expect near.hazard == :thinned_ice and near.total == 128_025
+  expect near == stayed.profile_at(0.0, 15.0)
+
+  far = lake.profile_at(60.0, 40.0)
+  expect far.hazard == :thinned_ice and far.total == 31_858
+}
+
 test "ice that was left behind is forgotten once it matches the rest of the lake" {
   var lake = chopped_lake()
   for east in [-100.0, 0.0, 100.0] {

@@ -1,179 +1,295 @@
 #!/bin/sh
 # Builds the library for C, and runs the C programs against it. It runs in the package's folder.
+#
+# Each case is a function, and is listed at the end. It gets a shell and an empty folder of its own,
+# so it can't depend on another. If one fails, its files are left in dist/case/.
 set -eu
 
-stet build --lib c avanto.stet -o dist/c
+project=$PWD
+hosts=$project/hosts/c
+dist=$project/dist
 
-compile() {
-  cc -O2 -Wall -Wextra -Werror -iquote dist/c "hosts/c/$1.c" dist/c/libavanto.a -lm -pthread -o "dist/$1"
+# ---- Helpers ----
+
+compile() { # SOURCE PROGRAM
+  cc -O2 -Wall -Wextra -Werror -iquote "$dist/c" "$1" "$dist/c/libavanto.a" -lm -pthread -o "$2"
 }
 
-compile tests
-dist/tests
-
-compile club_tests
-dist/club_tests
-
-compile club
-dist/club 18 7 < hosts/c/january.txt > dist/january.out
-diff hosts/c/january.expected dist/january.out
-
-# A comment of any length is skipped, even if it ends like a day. So are blank lines, with any ending.
-{
-  for width in $(seq 0 600); do printf "#%${width}s-9 -5 3 60 0 3.2\n" ''; done
-  printf '\n \t\n\r\n'
-  awk '{ printf "%s\r\n", $0 }' hosts/c/january.txt
-} | dist/club 18 7 > dist/january.out
-diff hosts/c/january.expected dist/january.out
-
-# Gives the club's program one line for some days, and prints the last morning's undisturbed lake.
-lake_after() {
-  yes -- "$2" | head -n "$1" | dist/club 18 7 > dist/days.out
-  sed -n "$(($1 + 1))s/^[ 0-9.]*//p" dist/days.out
+expect() { # WHAT ACTUAL EXPECTED
+  [ "$2" = "$3" ] && return
+  printf '%s\n  is:        %s\n  should be: %s\n' "$1" "$2" "$3" >&2
+  exit 1
 }
 
-# A trace of snow doesn't keep the spring's ice from melting.
-test "$(lake_after 14 '-6 1 2 500 0 3')" = 'black ice 3.4'
-test "$(lake_after 14 '-6 1 2 500 0.1 3')" = 'black ice 3.5, snow <0.1'
-test "$(lake_after 14 '-10 -3 2 500 0 3')" = 'black ice 16.3'
-test "$(lake_after 14 '-10 -3 2 500 0.1 3')" = 'black ice 16.4, snow <0.1'
+# Runs the club's program on some lines, in which \n and the like are escapes, and expects an exit
+# code. It leaves the files `report` and `errors`.
+club() ( # ARGUMENTS LINES [EXIT_CODE]
+  printf '%b\n' "$2" | "$dist/club" $1 > report 2> errors && code=0 || code=$?
+  expect "The exit code of club $1, given '$2'," "$code" "${3:-0}"
+)
 
-# Expects the club's program to refuse a line of weather, with this message.
-arguments='18 7'
-refuses() {
-  status=0
-  printf '%b\n' "$1" | dist/club $arguments > dist/refused.out 2> dist/refusal.out || status=$?
-  test "$status" = 1
-  test "$(cat dist/refusal.out)" = "$2"
+refuses() { # ARGUMENTS LINES MESSAGE
+  club "$1" "$2" 1
+  expect "The message from club $1, given '$2'," "$(cat errors)" "$3"
 }
 
-refuses '-6 -3 200 40 0 3.2' 'day 1: the wind is out of range'
-refuses '-6 -3 2 40 0' 'day 1: expected six numbers'
-refuses '-6 -3 2 40 0.3.2' 'day 1: expected six numbers'
-refuses '-6-3 2 40 0 3.2' 'day 1: expected six numbers'
-refuses '\0000-6 -3 2 40 0 3.2' 'day 1: expected six numbers'
-refuses "$(printf '%-300s%s' '-6 -3 2 40 0 3.2' '-6 -3 2 40 0 3.2')" 'day 1: expected six numbers'
-
-# A day whose low is above its high stops the report after the morning before, with no map.
-refuses '-5 -5 2 40 0 3.2\n-3 -9 2 40 0 99' 'day 2: the low is above the high'
-echo '-5 -5 2 40 0 3.2' | dist/club 18 7 > dist/one_day.out
-head -n 2 dist/one_day.out | diff - dist/refused.out
-
-# Any two temperatures, listed here from the coldest, run just if they're in order and in range.
-temperatures='-inf -61 -60 -9 -3 -2.99 0 4 50 51 inf'
-for low in $temperatures; do
-  is_in_order=false
-  for high in $temperatures; do
-    if [ "$high" = "$low" ]; then is_in_order=true; fi
-    day="$low $high 2 40 0 3.2"
-    case "$is_in_order $low $high" in
-      false*) refuses "$day" 'day 1: the low is above the high' ;;
-      *inf* | *-61* | *51*) refuses "$day" 'day 1: the air temperature is out of range' ;;
-      *) echo "$day" | dist/club 18 7 > /dev/null ;;
-    esac
-  done
-done
-
-# A low or a high that isn't a number is out of range too.
-for temperatures in 'nan 4' '-9 nan'; do
-  refuses "$temperatures 2 40 0 3.2" 'day 1: the air temperature is out of range'
-done
-
-# No hour is warmer than the day's high. So at 1 degree it snows all day, and 50 is in range.
-for high in 0.9999999 1; do
-  test "$(lake_after 1 "-1.2 $high 2 0 24 3.2")" = 'black ice 14.9, slush 2.5, snow ice <0.1, snow 5.0'
-done
-
-echo '-14.4 50 2 40 0 3.2' | dist/club 18 7 > dist/warm.out
-grep -q '^  1 ' dist/warm.out
-refuses '-14.4 50.1 2 40 0 3.2' 'day 1: the air temperature is out of range'
-
-# It fails if it can't read the weather, or can't write its report.
-status=0
-dist/club 18 7 < hosts > dist/unread.out 2> dist/refusal.out || status=$?
-test "$status $(cat dist/refusal.out)" = "1 day 1: couldn't read the weather"
-test "$(wc -l < dist/unread.out)" -eq 1
-
-status=0
-dist/club 18 7 < hosts/c/january.txt >&- 2> dist/refusal.out || status=$?
-test "$status $(cat dist/refusal.out)" = "1 couldn't write the report"
-
-# Prints a price as many times as it's told to.
-prices() { for _ in $(seq "$1"); do printf ' %s' "$2"; done; }
-
-# Prints each morning's minutes, pump hours, euros and mark, and then the totals.
-planned() {
-  printf '%b\n' "$3" | dist/club plan "$1" "$2" > dist/planned.out
-  awk '/^ *[0-9]/ { printf "%s %s %s%s; ", $5, $6, $7, $8 == "over" ? " over" : "" } /^Totals/' dist/planned.out
+shows_usage() { # ARGUMENTS LINES
+  club "$1" "$2" 2
+  expect "The start of the message from club $1" "$(head -c 6 errors)" 'usage:'
+  expect "The size of the report from club $1" "$(($(wc -c < report)))" 0
 }
 
-days="-6 -3 2 40 0 3.2 1000
--9 -5 3 60 0 3.2$(prices 15 3000)$(prices 7 300)$(prices 2 3000)
+# Repeats a line for some days, and expects the last morning's undisturbed lake.
+leaves_lake() { # DAYS LINE LAKE
+  club "$timer" "$(yes -- "$2" | head -n "$1")"
+  expect "The lake after $1 days of '$2'" "$(sed -n "$(($1 + 1))s/^[ 0-9.]*//p" report)" "$3"
+}
+
+# Expects each morning's minutes, pump hours, euros and mark, and then the totals.
+plans() { # ARGUMENTS LINES SUMMARY
+  club "$1" "$2"
+  expect "The plan from club $1, given '$2'," \
+    "$(awk '/^ *[0-9]/ { printf "%s %s %s%s; ", $5, $6, $7, $8 == "over" ? " over" : "" } /^Totals/' report)" "$3"
+}
+
+# Prints a number many times, with a space before each.
+repeated() { # COUNT NUMBER
+  for _ in $(seq "$1"); do printf ' %s' "$2"; done
+}
+
+readonly timer='18 7' planner='plan 750 25'
+readonly weather='-6 -3 2 40 0 3.2'
+readonly three_priced_days="$weather 1000
+-9 -5 3 60 0 3.2$(repeated 15 3000)$(repeated 7 300)$(repeated 2 3000)
 -2 2 4 20 1 2.9 1000"
-test "$(planned 750 25 "$days")" = \
-  '43 all 1.80 over; 25 00-05 0.12; 20 off 0.00; Totals: 29 hours, 21.75 kWh, 1.92 euros and 88 minutes.'
+readonly not_six='expected six numbers' not_priced='expected six numbers, and then 1 or 24 prices'
+readonly bad_air='the air temperature is out of range' low_above_high='the low is above the high'
 
-# A bad day stops the report after the morning before, with no totals and no map.
-arguments='plan 750 25'
-weather='-6 -3 2 40 0 3.2'
-miscounted='expected six numbers, and then 1 or 24 prices'
-refuses "$days\n$weather 1000 1000" "day 4: $miscounted"
-head -n 4 dist/planned.out | diff - dist/refused.out
+# ---- The tests that are written in C ----
 
-for count in 0 2 23 25 1000; do refuses "$weather$(prices $count 1000)" "day 1: $miscounted"; done
-refuses '-6 -3 2 40 0' "day 1: $miscounted"
-refuses "$weather-150" "day 1: $miscounted"
-refuses '-6 -3 2 40 0.3.2 1000' "day 1: $miscounted"
-refuses '-3 -9 2 40 0 3.2 50001' 'day 1: the low is above the high'
-refuses '-6 -3 200 40 0 3.2 50001' 'day 1: the wind is out of range'
-for before in 0 23; do
-  for price in -5001 50001 4294968296 18446744073709552616 -18446744073709552616; do
-    refuses "$weather$(prices $before 1000) $price" 'day 1: the price is out of range'
+library_passes_its_c_tests() {
+  compile "$hosts/tests.c" tests
+  ./tests
+}
+
+club_passes_its_c_tests() {
+  compile "$hosts/club_tests.c" club_tests
+  ./club_tests
+}
+
+# ---- The club's program, on a timer ----
+
+january_gives_its_report() {
+  "$dist/club" $timer < "$hosts/january.txt" > report
+  diff "$hosts/january.expected" report
+}
+
+# A comment may have any length, and may end like a day. A blank line may have any ending.
+comments_and_blank_lines_are_skipped() {
+  {
+    for width in $(seq 0 600); do printf "#%${width}s-9 -5 3 60 0 3.2\n" ''; done
+    printf '\n \t\n\r\n'
+    awk '{ printf "%s\r\n", $0 }' "$hosts/january.txt"
+  } | "$dist/club" $timer > report
+  diff "$hosts/january.expected" report
+}
+
+# A number may also have a sign, a point or an exponent, and the last line needs no ending.
+any_white_space_keeps_numbers_apart() {
+  club "$timer" '-5 -5 2 40 0 3.2'
+  printf ' -5.\t-5e0\v+2\f40 \r .0  32e-1' | "$dist/club" $timer | diff report -
+}
+
+trace_of_snow_lets_spring_ice_melt() {
+  leaves_lake 14 '-6 1 2 500 0 3' 'black ice 3.4'
+  leaves_lake 14 '-6 1 2 500 0.1 3' 'black ice 3.5, snow <0.1'
+  leaves_lake 14 '-10 -3 2 500 0 3' 'black ice 16.3'
+  leaves_lake 14 '-10 -3 2 500 0.1 3' 'black ice 16.4, snow <0.1'
+}
+
+# So at 1 degree it snows all day, and 50 is in range.
+no_hour_is_warmer_than_the_high() {
+  for high in 0.9999999 1; do
+    leaves_lake 1 "-1.2 $high 2 0 24 3.2" 'black ice 14.9, slush 2.5, snow ice <0.1, snow 5.0'
   done
 
-  for price in 10.5 1000.0 1,000 1e3 - nan cheap; do
-    refuses "$weather$(prices $before 1000) $price" "day 1: the price isn't a whole number"
-  done
-done
+  club "$timer" '-14.4 50 2 40 0 3.2'
+  expect 'The number of first mornings' "$(grep -c '^  1 ' report)" 1
+  refuses "$timer" '-14.4 50.1 2 40 0 3.2' "day 1: $bad_air"
+}
 
-# Prints a line of as many numbers as it's told to, in which the one at a position is something else.
-numbers_with() { echo "$(prices $(($2 - 1)) 1) $3$(prices $(($1 - $2)) 1)"; }
+line_needs_six_numbers() {
+  refuses "$timer" '-6 -3 2 40 0' "day 1: $not_six"
+  refuses "$timer" '-6 -3 2 40 0.3.2' "day 1: $not_six"
+  refuses "$timer" '-6-3 2 40 0 3.2' "day 1: $not_six"
+  refuses "$timer" "\0000$weather" "day 1: $not_six"
+  refuses "$timer" "$(printf '%-300s%s' "$weather" "$weather")" "day 1: $not_six"
+}
 
-# Two numbers that run together are refused anywhere in a line, whether they'd count as one or as two.
-for pair in 1-0 1+1 1.0.1 1..1 1e0.1 1e0+1; do
-  for count in 5 6 7 29 30; do
-    for position in $(seq "$count"); do
-      line=$(numbers_with "$count" "$position" "$pair")
-      arguments='plan 750 25'
-      refuses "$line" "day 1: $miscounted"
-      arguments='18 7'
-      if [ "$count" -le 6 ]; then refuses "$line" 'day 1: expected six numbers'; fi
+reading_out_of_range_is_named() {
+  refuses "$timer" '-6 -3 200 40 0 3.2' 'day 1: the wind is out of range'
+}
+
+temperatures_have_to_be_in_order_and_in_range() {
+  from_coldest='-inf -61 -60 -9 -3 -2.99 0 4 50 51 inf'
+  for low in $from_coldest; do
+    is_in_order=false
+    for high in $from_coldest; do
+      if [ "$high" = "$low" ]; then is_in_order=true; fi
+      day="$low $high 2 40 0 3.2"
+      case "$is_in_order $low $high" in
+        false*) refuses "$timer" "$day" "day 1: $low_above_high" ;;
+        *inf* | *-61* | *51*) refuses "$timer" "$day" "day 1: $bad_air" ;;
+        *) club "$timer" "$day" ;;
+      esac
     done
   done
-done
 
-# Any white space will keep them apart, and a number may have a sign, a point or an exponent.
-printf ' -5.\t-5e0\v+2\f40 \r .0  32e-1' | dist/club 18 7 | diff dist/one_day.out -
+  refuses "$timer" 'nan 4 2 40 0 3.2' "day 1: $bad_air"
+  refuses "$timer" '-9 nan 2 40 0 3.2' "day 1: $bad_air"
+}
 
-# A cost may be below 0, a small pump's energy isn't rounded away, and the ranges include their ends.
-test "$(planned 750 0 "$weather\t-150 \r")" = \
-  '43 all -0.27 over; Totals: 24 hours, 18.00 kWh, -0.27 euros and 43 minutes.'
-test "$(planned 1 0 "$weather -5000")" = \
-  '43 all -0.01 over; Totals: 24 hours, 0.024 kWh, -0.01 euros and 43 minutes.'
-test "$(planned 100000 0 "$weather 50000")" = \
-  '43 all 12000.00 over; Totals: 24 hours, 2400.00 kWh, 12000.00 euros and 43 minutes.'
+# The report ends after the morning before, with no map.
+bad_day_stops_the_report() {
+  club "$timer" '-5 -5 2 40 0 3.2'
+  head -n 2 report > first_morning
+  refuses "$timer" '-5 -5 2 40 0 3.2\n-3 -9 2 40 0 99' "day 2: $low_above_high"
+  diff first_morning report
+}
 
-# It takes more days than one plan can.
-yes -- "$weather 1000" | head -n 20 | dist/club plan 750 100000 > dist/planned.out
-test "$(grep -c ' off  *0.00 ' dist/planned.out)" = 20
+unreadable_weather_is_a_failure() {
+  "$dist/club" $timer < "$hosts" > report 2> errors && code=0 || code=$?
+  expect 'The exit code and the message' "$code $(cat errors)" "1 day 1: couldn't read the weather"
+  expect "The report's number of lines" "$(($(wc -l < report)))" 1
+}
 
-dist/club plan 750 25 < hosts/c/week.txt > dist/week.out
-diff hosts/c/week.expected dist/week.out
+unwritable_report_is_a_failure() {
+  "$dist/club" $timer < "$hosts/january.txt" >&- 2> errors && code=0 || code=$?
+  expect 'The exit code and the message' "$code $(cat errors)" "1 couldn't write the report"
+}
 
-for arguments in '' plan 'plan 750' 'plan 750 25 1' 'plans 750 25' '18 7 25' 'plan 0 25' 'plan 100001 25' \
-  'plan 750 -1' 'plan 750 100001' 'plan 7.5 25' 'plan 750 25m' 'plan 4294968046 25' 'plan 750 -'; do
-  status=0
-  dist/club $arguments < hosts/c/week.txt > dist/refused.out 2> dist/refusal.out || status=$?
-  test "$status $(head -c 6 dist/refusal.out)" = '2 usage:'
-  test ! -s dist/refused.out
-done
+# ---- The club's program, with a plan ----
+
+week_gives_its_report() {
+  "$dist/club" $planner < "$hosts/week.txt" > report
+  diff "$hosts/week.expected" report
+}
+
+plan_shows_its_hours_and_costs() {
+  plans "$planner" "$three_priced_days" \
+    '43 all 1.80 over; 25 00-05 0.12; 20 off 0.00; Totals: 29 hours, 21.75 kWh, 1.92 euros and 88 minutes.'
+}
+
+# A cost may be below 0, and a small pump's energy isn't rounded away.
+plan_takes_the_ends_of_its_ranges() {
+  plans 'plan 750 0' "$weather\t-150 \r" \
+    '43 all -0.27 over; Totals: 24 hours, 18.00 kWh, -0.27 euros and 43 minutes.'
+  plans 'plan 1 0' "$weather -5000" \
+    '43 all -0.01 over; Totals: 24 hours, 0.024 kWh, -0.01 euros and 43 minutes.'
+  plans 'plan 100000 0' "$weather 50000" \
+    '43 all 12000.00 over; Totals: 24 hours, 2400.00 kWh, 12000.00 euros and 43 minutes.'
+}
+
+club_takes_more_days_than_one_plan_can() {
+  club 'plan 750 100000' "$(yes -- "$weather 1000" | head -n 20)"
+  expect 'The number of days with the pump off' "$(grep -c ' off  *0.00 ' report)" 20
+}
+
+# The report ends after the morning before, with no totals and no map.
+bad_day_stops_the_planned_report() {
+  club "$planner" "$three_priced_days"
+  head -n 4 report > first_mornings
+  refuses "$planner" "$three_priced_days\n$weather 1000 1000" "day 4: $not_priced"
+  diff first_mornings report
+}
+
+line_needs_1_or_24_prices() {
+  for count in 0 2 23 25 1000; do
+    refuses "$planner" "$weather$(repeated $count 1000)" "day 1: $not_priced"
+  done
+
+  refuses "$planner" '-6 -3 2 40 0' "day 1: $not_priced"
+  refuses "$planner" "$weather-150" "day 1: $not_priced"
+  refuses "$planner" '-6 -3 2 40 0.3.2 1000' "day 1: $not_priced"
+}
+
+price_has_to_be_whole_and_in_range() {
+  for before in 0 23; do
+    start=$weather$(repeated $before 1000)
+    for price in -5001 50001 4294968296 18446744073709552616 -18446744073709552616; do
+      refuses "$planner" "$start $price" 'day 1: the price is out of range'
+    done
+
+    for price in 10.5 1000.0 1,000 1e3 - nan cheap; do
+      refuses "$planner" "$start $price" "day 1: the price isn't a whole number"
+    done
+  done
+}
+
+first_problem_in_a_priced_line_is_named() {
+  refuses "$planner" '-3 -9 2 40 0 3.2 50001' "day 1: $low_above_high"
+  refuses "$planner" '-6 -3 200 40 0 3.2 50001' 'day 1: the wind is out of range'
+}
+
+# ---- The club's program, either way ----
+
+# That goes for anywhere in a line, whether they'd count as one number or as two.
+numbers_that_run_together_are_refused() {
+  for pair in 1-0 1+1 1.0.1 1..1 1e0.1 1e0+1; do
+    for count in 5 6 7 29 30; do
+      for position in $(seq "$count"); do
+        line="$(repeated $((position - 1)) 1) $pair$(repeated $((count - position)) 1)"
+        refuses "$planner" "$line" "day 1: $not_priced"
+        if [ "$count" -le 6 ]; then refuses "$timer" "$line" "day 1: $not_six"; fi
+      done
+    done
+  done
+}
+
+bad_arguments_get_the_usage_message() {
+  for arguments in '' plan 'plan 750' 'plan 750 25 1' 'plans 750 25' '18 7 25' 'plan 0 25' 'plan 100001 25' \
+    'plan 750 -1' 'plan 750 100001' 'plan 7.5 25' 'plan 750 25m' 'plan 4294968046 25' 'plan 750 -'; do
+    shows_usage "$arguments" "$(cat "$hosts/week.txt")"
+  done
+}
+
+# ---- Running the cases ----
+
+# The case isn't run as a condition, since that would turn off `set -e` inside it.
+run() { # CASE
+  rm -rf "$dist/case"
+  mkdir "$dist/case"
+  trap "echo 'test/hosts.sh: $1 failed' >&2" EXIT
+  (
+    cd "$dist/case"
+    "$1"
+  )
+  trap - EXIT
+}
+
+stet build --lib c avanto.stet -o dist/c
+compile "$hosts/club.c" "$dist/club"
+
+run library_passes_its_c_tests
+run club_passes_its_c_tests
+run january_gives_its_report
+run comments_and_blank_lines_are_skipped
+run any_white_space_keeps_numbers_apart
+run trace_of_snow_lets_spring_ice_melt
+run no_hour_is_warmer_than_the_high
+run line_needs_six_numbers
+run reading_out_of_range_is_named
+run temperatures_have_to_be_in_order_and_in_range
+run bad_day_stops_the_report
+run unreadable_weather_is_a_failure
+run unwritable_report_is_a_failure
+run week_gives_its_report
+run plan_shows_its_hours_and_costs
+run plan_takes_the_ends_of_its_ranges
+run club_takes_more_days_than_one_plan_can
+run bad_day_stops_the_planned_report
+run line_needs_1_or_24_prices
+run price_has_to_be_whole_and_in_range
+run first_problem_in_a_priced_line_is_named
+run numbers_that_run_together_are_refused
+run bad_arguments_get_the_usage_message

@@ -45,6 +45,13 @@ leaves_lake() { # DAYS LINE LAKE
   expect "The lake after $1 days of '$2'" "$(sed -n "$(($1 + 1))s/^[ 0-9.]*//p" report)" "$3"
 }
 
+# Expects each morning's work.
+chops() { # ARGUMENTS LINES SUMMARY
+  club "$1" "$2"
+  expect "The work from club $1, given '$2'," \
+    "$(awk '/^ *[0-9]/ { printf "%s%s kg, %s minutes", ($1 == 1 ? "" : "; "), $4, $5 }' report)" "$3"
+}
+
 # Expects each morning's minutes, pump hours, euros and mark, and then the totals.
 plans() { # ARGUMENTS LINES SUMMARY
   club "$1" "$2"
@@ -59,6 +66,8 @@ repeated() { # COUNT NUMBER
 
 readonly timer='18 7' planner='plan 750 25'
 readonly weather='-6 -3 2 40 0 3.2'
+readonly two_days="$weather
+-9 -5 3 60 0 3.2"
 readonly three_priced_days="$weather 1000
 -9 -5 3 60 0 3.2$(repeated 15 3000)$(repeated 7 300)$(repeated 2 3000)
 -2 2 4 20 1 2.9 1000"
@@ -82,6 +91,28 @@ club_passes_its_c_tests() {
 january_gives_its_report() {
   "$dist/club" $timer < "$hosts/january.txt" > report
   diff "$hosts/january.expected" report
+}
+
+timer_need_not_span_midnight() {
+  chops '1 5' "$two_days" '1983 kg, 116 minutes; 216 kg, 27 minutes'
+  chops '0 24' "$two_days" '587 kg, 43 minutes; 0 kg, 0 minutes'
+}
+
+timer_with_no_hours_never_pumps() {
+  chops '7 7' "$two_days" '2333 kg, 133 minutes; 512 kg, 42 minutes'
+  mv report unpumped
+  for hours in '0 0' '24 0'; do
+    club "$hours" "$two_days"
+    expect "The report from club $hours" "$(cat report)" "$(cat unpumped)"
+  done
+}
+
+lake_thaws_and_freezes_again() {
+  club "$timer" '8 14 6 600 0 4\n8 14 6 600 0 4\n-9 -5 3 60 0 3.2'
+  expect 'The three mornings' "$(sed -n 2,4p report)" "\
+  1     81.6         406        0        0  black ice 2.5
+  2      all           0        0        0  open water
+  3     23.2         465        1        2  black ice 3.5"
 }
 
 # A comment may have any length, and may end like a day. A blank line may have any ending.
@@ -128,6 +159,9 @@ line_needs_six_numbers() {
 
 reading_out_of_range_is_named() {
   refuses "$timer" '-6 -3 200 40 0 3.2' 'day 1: the wind is out of range'
+  refuses "$timer" '-6 -3 2 1401 0 3' 'day 1: the sunlight is out of range'
+  refuses "$timer" '-6 -3 2 40 4801 3.2' 'day 1: the precipitation is out of range'
+  refuses "$timer" '-6 -3 2 40 0 31' 'day 1: the bottom water temperature is out of range'
 }
 
 temperatures_have_to_be_in_order_and_in_range() {
@@ -190,6 +224,12 @@ plan_takes_the_ends_of_its_ranges() {
     '43 all 12000.00 over; Totals: 24 hours, 2400.00 kWh, 12000.00 euros and 43 minutes.'
 }
 
+plan_of_no_days_has_totals_and_a_map() {
+  plans "$planner" '# none' 'Totals: 0 hours, 0.00 kWh, 0.00 euros and 0 minutes.'
+  expect 'The heading' "$(head -n 1 report)" "$(head -n 1 "$hosts/week.expected")"
+  expect "The map's number of rows" "$(grep -c '^[.=#]\{72\}$' report)" 33
+}
+
 club_takes_more_days_than_one_plan_can() {
   club 'plan 750 100000' "$(yes -- "$weather 1000" | head -n 20)"
   expect 'The number of days with the pump off' "$(grep -c ' off  *0.00 ' report)" 20
@@ -227,6 +267,7 @@ price_has_to_be_whole_and_in_range() {
 }
 
 first_problem_in_a_priced_line_is_named() {
+  refuses "$planner" '-3 -9 2 40 0 3.2 10.5' "day 1: the price isn't a whole number"
   refuses "$planner" '-3 -9 2 40 0 3.2 50001' "day 1: $low_above_high"
   refuses "$planner" '-6 -3 200 40 0 3.2 50001' 'day 1: the wind is out of range'
 }
@@ -247,6 +288,8 @@ numbers_that_run_together_are_refused() {
 }
 
 bad_arguments_get_the_usage_message() {
+  for arguments in '25 7' '-1 7' '18 7x'; do shows_usage "$arguments" "$two_days"; done
+
   for arguments in '' plan 'plan 750' 'plan 750 25 1' 'plans 750 25' '18 7 25' 'plan 0 25' 'plan 100001 25' \
     'plan 750 -1' 'plan 750 100001' 'plan 7.5 25' 'plan 750 25m' 'plan 4294968046 25' 'plan 750 -'; do
     shows_usage "$arguments" "$(cat "$hosts/week.txt")"
@@ -273,6 +316,9 @@ compile "$hosts/club.c" "$dist/club"
 run library_passes_its_c_tests
 run club_passes_its_c_tests
 run january_gives_its_report
+run timer_need_not_span_midnight
+run timer_with_no_hours_never_pumps
+run lake_thaws_and_freezes_again
 run comments_and_blank_lines_are_skipped
 run any_white_space_keeps_numbers_apart
 run trace_of_snow_lets_spring_ice_melt
@@ -286,6 +332,7 @@ run unwritable_report_is_a_failure
 run week_gives_its_report
 run plan_shows_its_hours_and_costs
 run plan_takes_the_ends_of_its_ranges
+run plan_of_no_days_has_totals_and_a_map
 run club_takes_more_days_than_one_plan_can
 run bad_day_stops_the_planned_report
 run line_needs_1_or_24_prices

@@ -10,9 +10,9 @@
 static void hours_stay_between_the_low_and_the_high(void) {
   for (int low = -600; low <= 500; low++) {
     for (int high = low; high <= 500; high++) {
-      Day day = {.low = low / 10.0, .high = high / 10.0};
+      Weather day = {.low = low / 10.0, .high = high / 10.0};
       for (int clock = 0; clock < HOURS_PER_DAY; clock++) {
-        double air = hour_of(day, (Schedule){0, 0}, clock).air_celsius;
+        double air = hour_of(day, clock).air_celsius;
         CHECK(day.low <= air && air <= day.high);
         if (clock == 2) CHECK(air < day.low + 1e-9);
         if (clock == 14) CHECK(air > day.high - 1e-9);

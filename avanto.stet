@@ -29,17 +29,21 @@ pub type Lake {
     identical(patch.pump_warmth, current.warmth_by_square(@site).get(square) else 0.0)
   }
   claim every square, _ in current.warmth_by_square(@site) {
-    @site.ground_at(square) is not :water or @patches.get(square)?.is_left_behind == false
+    @site.ground_at(square) is not :water
+      or @patches.get(square)?.role is some(:in_hole | :in_current)
   }
   // Rule 6. The squares that get chopped are always just those of the site's hole.
   claim every square in @site.hole_squares() { @patches.has(square) }
-  claim every square, patch in @patches { patch.is_in_hole == @site.hole_squares().has(square) }
+  claim every square, patch in @patches {
+    (patch.role is :in_hole) == @site.hole_squares().has(square)
+  }
   // Outside the current and the hole, a square is only followed while its ice differs.
   claim every square, patch in @patches {
-    patch.is_left_behind or patch.is_in_hole or current.warmth_by_square(@site).has(square)
-  }
-  claim every _, patch in @patches {
-    if patch.is_left_behind { not patch.is_in_hole and patch.column != @undisturbed }
+    match patch.role {
+      :in_hole => true
+      :in_current => current.warmth_by_square(@site).has(square)
+      :left_behind => patch.column != @undisturbed
+    }
   }
 
 // Starts a lake, with the site's first cover all over it.
@@ -67,18 +71,24 @@ export fn Lake.new(site: Site) -> Lake fails SiteProblem {
 // Returns a patch with this column for each square of water in a site's current or its hole.
 fn patches_for(site: Site, warmth: Map<Square, F64>, column: Column) -> Map<Square, Patch> {
   claim every square, _ in result { site.ground_at(square) is :water }
-  claim every _, patch in result { identical(patch.column, column) and not patch.is_left_behind }
+  claim every _, patch in result {
+    identical(patch.column, column) and patch.role is not :left_behind
+  }
+
   claim every square, patch in result { identical(patch.pump_warmth, warmth.get(square) else 0.0) }
 
-  claim every square, patch in result { patch.is_in_hole == site.hole_squares().has(square) }
-  claim every square, patch in result { patch.is_in_hole or warmth.has(square) }
+  claim every square, patch in result {
+    (patch.role is :in_hole) == site.hole_squares().has(square)
+  }
+
+  claim every square, patch in result { patch.role is :in_hole or warmth.has(square) }
 
   claim every square in site.hole_squares() { result.has(square) }
   claim every square, _ in warmth { site.ground_at(square) is not :water or result.has(square) }
 
   var patches = Map<Square, Patch>()
   for square, pump_warmth in warmth {
-    invariant every warmed, patch in patches { not patch.is_in_hole and warmth.has(warmed) }
+    invariant every warmed, patch in patches { patch.role is :in_current and warmth.has(warmed) }
     invariant every warmed, patch in patches {
       identical(patch.pump_warmth, warmth.get(warmed) else 0.0)
     }
@@ -87,14 +97,19 @@ fn patches_for(site: Site, warmth: Map<Square, F64>, column: Column) -> Map<Squa
       _rest.has(warmed) or site.ground_at(warmed) is not :water or patches.has(warmed)
     }
 
-    if site.ground_at(square) is :water { patches[square] = Patch { column, pump_warmth } }
+    if site.ground_at(square) is :water {
+      patches[square] = Patch { column, pump_warmth, role: :in_current }
+    }
   }
 
   hole = site.hole_squares()
   for at, square in hole {
-    invariant every done in hole[..at] { patches.get(done) is some(patch) and patch.is_in_hole }
+    invariant every done in hole[..at] {
+      patches.get(done) is some(patch) and patch.role is :in_hole
+    }
+
     invariant every marked, patch in patches {
-      if patch.is_in_hole { hole.has(marked) } else { warmth.has(marked) }
+      if patch.role is :in_hole { hole.has(marked) } else { warmth.has(marked) }
     }
 
     invariant every warmed, patch in patches {
@@ -105,7 +120,7 @@ fn patches_for(site: Site, warmth: Map<Square, F64>, column: Column) -> Map<Squa
       site.ground_at(warmed) is not :water or patches.has(warmed)
     }
 
-    patches.get_or_insert(square, Patch { column }).is_in_hole = true
+    patches.get_or_insert(square, Patch { column, role: :in_hole }).role = :in_hole
   }
 
   patches
@@ -131,9 +146,8 @@ export fn Lake.pass_hours(edit self, hours: [Hour]) fails BadHour {
   claim identical(@site, old @site) and every square, _ in @patches { (old @patches).has(square) }
   claim every square, before in old @patches {
     match @patches.get(square) {
-      some(after) =>
-        after.is_in_hole == before.is_in_hole and identical(after.pump_warmth, before.pump_warmth)
-      none => before.is_left_behind
+      some(after) => after.role == before.role and identical(after.pump_warmth, before.pump_warmth)
+      none => before.role is :left_behind
     }
   }
 
@@ -164,8 +178,6 @@ export fn Lake.pass_hours(edit self, hours: [Hour]) fails BadHour {
     pass_hour(edit @patches, hour)
   }
 
-  // So none of the hole is forgotten.
-  prove every _, patch in @patches { not (patch.is_in_hole and patch.is_left_behind) }
   forget_recovered(edit @patches, @undisturbed)
 }
 
@@ -175,7 +187,7 @@ fn forget_recovered(edit patches: Map<Square, Patch>, undisturbed: Column) {
     if patches.get(square) is some(after) {
       identical(after, before)
     } else {
-      before.is_left_behind and identical(before.column, undisturbed)
+      before.role is :left_behind and identical(before.column, undisturbed)
     }
   }
 
@@ -183,12 +195,10 @@ fn forget_recovered(edit patches: Map<Square, Patch>, undisturbed: Column) {
     (old patches).has(square) and not patch.has_recovered(undisturbed)
   }
 
-  claim if every _, patch in old patches { not (patch.is_in_hole and patch.is_left_behind) } {
-    identical(
-      patches.values().filter(patch => patch.is_in_hole),
-      (old patches).values().filter(patch => patch.is_in_hole),
-    )
-  }
+  claim identical(
+    patches.values().filter(patch => patch.role is :in_hole),
+    (old patches).values().filter(patch => patch.role is :in_hole),
+  )
 
   if not patches.any((_, patch) => patch.has_recovered(undisturbed)) { return }
 
@@ -200,20 +210,18 @@ fn forget_recovered(edit patches: Map<Square, Patch>, undisturbed: Column) {
 proof fn hole_is_kept(entries: [MapEntry<Square, Patch>], undisturbed: Column) {
   spec kept = entries.filter(entry => not entry.value.has_recovered(undisturbed))
 
-  claim if every entry in entries { not (entry.value.is_in_hole and entry.value.is_left_behind) } {
-    identical(
-      kept.map(entry => entry.value).filter(patch => patch.is_in_hole),
-      entries.map(entry => entry.value).filter(patch => patch.is_in_hole),
-    )
-  }
+  claim identical(
+    kept.map(entry => entry.value).filter(patch => patch.role is :in_hole),
+    entries.map(entry => entry.value).filter(patch => patch.role is :in_hole),
+  )
 
   if entries.size > 0 { hole_is_kept(entries[..entries.size - 1], undisturbed) }
 }
 
 inline fn pass_hour(edit patches: Map<Square, Patch>, hour: Hour) {
   claim identical(
-    patches.values().filter(patch => patch.is_in_hole),
-    (old patches).values().filter(patch => patch.is_in_hole).map(patch => patch.after(hour)),
+    patches.values().filter(patch => patch.role is :in_hole),
+    (old patches).values().filter(patch => patch.role is :in_hole).map(patch => patch.after(hour)),
   )
 
   claim every square, before in old patches {
@@ -227,12 +235,12 @@ inline fn pass_hour(edit patches: Map<Square, Patch>, hour: Hour) {
 proof fn hole_gets_the_hour(before: [Patch], after: [Patch], hour: Hour) {
   require after.size == before.size
   require every at, patch in before {
-    identical(after[at], patch.after(hour)) and after[at].is_in_hole == patch.is_in_hole
+    identical(after[at], patch.after(hour)) and after[at].role == patch.role
   }
 
   claim identical(
-    after.filter(patch => patch.is_in_hole),
-    before.filter(patch => patch.is_in_hole).map(patch => patch.after(hour)),
+    after.filter(patch => patch.role is :in_hole),
+    before.filter(patch => patch.role is :in_hole).map(patch => patch.after(hour)),
   )
 
   if before.size > 0 {
@@ -244,10 +252,12 @@ spec fn Lake.column_at(self, square: Square) -> Column {
   @patches.get(square)?.column else @undisturbed
 }
 
-spec fn Lake.hole_patches(self) -> [Patch] { @patches.values().filter(patch => patch.is_in_hole) }
+spec fn Lake.hole_patches(self) -> [Patch] {
+  @patches.values().filter(patch => patch.role is :in_hole)
+}
 
 spec fn Lake.hole_columns(self) -> [Column] {
-  @patches.values().filter(patch => patch.is_in_hole).map(patch => patch.column)
+  @patches.values().filter(patch => patch.role is :in_hole).map(patch => patch.column)
 }
 
 // Returns the work that it would take to clear the swimming hole now.
@@ -255,9 +265,9 @@ export fn Lake.chopping_work(self) -> Chopping {
   claim result.is_work_for(@hole_columns())
   claim result.minutes == minutes_to_chop(@hole_patches())
   claim (result.minutes > 0)
-    == any _, patch in @patches { patch.is_in_hole and not patch.column.is_open() }
+    == any _, patch in @patches { patch.role is :in_hole and not patch.column.is_open() }
 
-  hole = @patches.values().filter(patch => patch.is_in_hole)
+  hole = @patches.values().filter(patch => patch.role is :in_hole)
   chopping.work_for(hole.map(patch => patch.column))
 }
 
@@ -266,7 +276,7 @@ export fn Lake.chop(edit self) -> Chopping {
   // Rule 6. Chopping clears the whole hole and nothing else.
   claim every square, before in old @patches {
     @patches.get(square) is some(after)
-      and if before.is_in_hole { after.column.is_open() } else { identical(after, before) }
+      and if before.role is :in_hole { after.column.is_open() } else { identical(after, before) }
   }
 
   claim identical(@undisturbed, old @undisturbed) and identical(@site, old @site)
@@ -277,7 +287,7 @@ export fn Lake.chop(edit self) -> Chopping {
 
   work = @chopping_work()
   for _, edit patch in @patches {
-    if patch.is_in_hole { patch.column = Column.open_water() }
+    if patch.role is :in_hole { patch.column = Column.open_water() }
   }
 
   work

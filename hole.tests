@@ -14,7 +14,7 @@ test "a hole takes as long to chop as its patches would one by one" (
   var patches = stretches.flat_map(stretch => {
     column = if stretch.is_frozen { ice } else { Column.open_water() }
     pump_warmth = if stretch.is_warmed { 100.0 } else { 0.0 }
-    List.filled(stretch.count, Patch { column, pump_warmth, is_in_hole: true })
+    List.filled(stretch.count, Patch { column, pump_warmth, role: :in_hole })
   })
 
   var hole = Hole.new(patches)

@@ -4,17 +4,15 @@ import ./chopping
 import ./column { Column }
 import ./weather { Hour }
 
-pub data Patch {
-  column: Column,
-  pump_warmth: F64 = 0.0,
-  is_in_hole: Bool = false,
-  // It's outside both the current and the hole, and is only followed because its ice differs.
-  is_left_behind: Bool = false,
-}
+// Why the lake follows a square. One that's in the hole is `in_hole`, whether or not the current
+// covers it. One that's `left_behind` is outside both, and is only followed while its ice differs.
+pub type Role = in_hole | in_current | left_behind
+
+pub data Patch { column: Column, pump_warmth: F64 = 0.0, role: Role }
 
 // Says whether the patch is ordinary lake again, and will stay so in any weather.
 pub fn Patch.has_recovered(self, undisturbed: Column) -> Bool {
-  @is_left_behind and @column == undisturbed
+  @role is :left_behind and @column == undisturbed
 }
 
 // Takes the patch through an hour whose readings are all in range.
@@ -48,6 +46,5 @@ pub fn Patch.is_same_as(self, other: Patch) -> Bool {
 
   @column == other.column
     and @pump_warmth.bits() == other.pump_warmth.bits()
-    and @is_in_hole == other.is_in_hole
-    and @is_left_behind == other.is_left_behind
+    and @role == other.role
 }

@@ -19,7 +19,7 @@ export fn Lake.change_pump(edit self, pump: Pump) fails SiteProblem {
 
   // Rule 6. The same squares get chopped.
   claim every square: Square {
-    (@patches.get(square)?.is_in_hole == true) == ((old @patches).get(square)?.is_in_hole == true)
+    (@patches.get(square)?.role == :in_hole) == ((old @patches).get(square)?.role == :in_hole)
   }
 
   if @site.problem_with(pump) is some(problem) { fail problem }
@@ -31,12 +31,9 @@ export fn Lake.change_pump(edit self, pump: Pump) fails SiteProblem {
     invariant every other, _ in fresh { patches.has(other) }
     invariant every other, now in patches {
       if fresh.get(other) is some(new) {
-        now.is_in_hole == new.is_in_hole
-          and identical(now.pump_warmth, new.pump_warmth)
-          and not now.is_left_behind
+        now.role == new.role and identical(now.pump_warmth, new.pump_warmth)
       } else {
-        now.is_left_behind
-          and not now.is_in_hole
+        now.role is :left_behind
           and identical(now.pump_warmth, 0.0)
           and now.column != @undisturbed
           and @patches.has(other)
@@ -53,7 +50,7 @@ export fn Lake.change_pump(edit self, pump: Pump) fails SiteProblem {
     if patch.column == @undisturbed { continue }
 
     // To forget a square that the old pump has changed would hide its thinned ice or open water.
-    left_behind = Patch { column: @undisturbed, is_left_behind: true }
+    left_behind = Patch { column: @undisturbed, role: :left_behind }
     patches.get_or_insert(square, left_behind).column = patch.column
   }
 

@@ -13,6 +13,7 @@ import ./outline { Outline }
 import ./patch { Patch, minutes_to_chop, patches_after }
 import ./schedule
 import ./site { Pump, Site, SiteProblem }
+import ./upkeep
 import ./weather { Hour, Reading }
 
 // The lake's ice, as of the last hour that it was given.
@@ -46,6 +47,13 @@ pub type Lake {
     }
   }
 
+spec fn Lake.column_at(self, square: Square) -> Column {
+  @patches.get(square)?.column else @undisturbed
+}
+
+spec fn Lake.hole_patches(self) -> [Patch] { upkeep.hole_among(@patches.values()) }
+spec fn Lake.hole_columns(self) -> [Column] { @hole_patches().map(patch => patch.column) }
+
 // Starts a lake, with the site's first cover all over it.
 export fn Lake.new(site: Site) -> Lake fails SiteProblem {
   // Rule 7. Just the impossible sites are refused.
@@ -64,66 +72,8 @@ export fn Lake.new(site: Site) -> Lake fails SiteProblem {
 
   if site.problem() is some(problem) { fail problem }
   column = site.first_cover.column() else panic("the site has been checked")
-  patches = patches_for(site, current.warmth_by_square(site), column)
+  patches = upkeep.patches_for(site, current.warmth_by_square(site), column)
   Lake { site, patches, undisturbed: column }
-}
-
-// Returns a patch with this column for each square of water in a site's current or its hole.
-fn patches_for(site: Site, warmth: Map<Square, F64>, column: Column) -> Map<Square, Patch> {
-  claim every square, _ in result { site.ground_at(square) is :water }
-  claim every _, patch in result {
-    identical(patch.column, column) and patch.role is not :left_behind
-  }
-
-  claim every square, patch in result { identical(patch.pump_warmth, warmth.get(square) else 0.0) }
-
-  claim every square, patch in result {
-    (patch.role is :in_hole) == site.hole_squares().has(square)
-  }
-
-  claim every square, patch in result { patch.role is :in_hole or warmth.has(square) }
-
-  claim every square in site.hole_squares() { result.has(square) }
-  claim every square, _ in warmth { site.ground_at(square) is not :water or result.has(square) }
-
-  var patches = Map<Square, Patch>()
-  for square, pump_warmth in warmth {
-    invariant every warmed, patch in patches { patch.role is :in_current and warmth.has(warmed) }
-    invariant every warmed, patch in patches {
-      identical(patch.pump_warmth, warmth.get(warmed) else 0.0)
-    }
-
-    invariant every warmed, _ in warmth {
-      _rest.has(warmed) or site.ground_at(warmed) is not :water or patches.has(warmed)
-    }
-
-    if site.ground_at(square) is :water {
-      patches[square] = Patch { column, pump_warmth, role: :in_current }
-    }
-  }
-
-  hole = site.hole_squares()
-  for at, square in hole {
-    invariant every done in hole[..at] {
-      patches.get(done) is some(patch) and patch.role is :in_hole
-    }
-
-    invariant every marked, patch in patches {
-      if patch.role is :in_hole { hole.has(marked) } else { warmth.has(marked) }
-    }
-
-    invariant every warmed, patch in patches {
-      identical(patch.pump_warmth, warmth.get(warmed) else 0.0)
-    }
-
-    invariant every warmed, _ in warmth {
-      site.ground_at(warmed) is not :water or patches.has(warmed)
-    }
-
-    patches.get_or_insert(square, Patch { column, role: :in_hole }).role = :in_hole
-  }
-
-  patches
 }
 
 // The first reading that's out of range. `hour` is its position in the list, counted from 0.
@@ -175,89 +125,10 @@ export fn Lake.pass_hours(edit self, hours: [Hour]) fails BadHour {
     }
 
     hour.act_on(edit @undisturbed, 0.0)
-    pass_hour(edit @patches, hour)
+    upkeep.pass_hour(edit @patches, hour)
   }
 
-  forget_recovered(edit @patches, @undisturbed)
-}
-
-fn forget_recovered(edit patches: Map<Square, Patch>, undisturbed: Column) {
-  // Rules 4 and 8. Forgetting a square never changes its ice.
-  claim every square, before in old patches {
-    if patches.get(square) is some(after) {
-      identical(after, before)
-    } else {
-      before.role is :left_behind and identical(before.column, undisturbed)
-    }
-  }
-
-  claim every square, patch in patches {
-    (old patches).has(square) and not patch.has_recovered(undisturbed)
-  }
-
-  claim identical(
-    patches.values().filter(patch => patch.role is :in_hole),
-    (old patches).values().filter(patch => patch.role is :in_hole),
-  )
-
-  if not patches.any((_, patch) => patch.has_recovered(undisturbed)) { return }
-
-  patches.retain((_, patch) => not patch.has_recovered(undisturbed))
-  patches.shrink_to_fit()
-  proof hole_is_kept((old patches).entry_list(), undisturbed)
-}
-
-proof fn hole_is_kept(entries: [MapEntry<Square, Patch>], undisturbed: Column) {
-  spec kept = entries.filter(entry => not entry.value.has_recovered(undisturbed))
-
-  claim identical(
-    kept.map(entry => entry.value).filter(patch => patch.role is :in_hole),
-    entries.map(entry => entry.value).filter(patch => patch.role is :in_hole),
-  )
-
-  if entries.size > 0 { hole_is_kept(entries[..entries.size - 1], undisturbed) }
-}
-
-inline fn pass_hour(edit patches: Map<Square, Patch>, hour: Hour) {
-  claim identical(
-    patches.values().filter(patch => patch.role is :in_hole),
-    (old patches).values().filter(patch => patch.role is :in_hole).map(patch => patch.after(hour)),
-  )
-
-  claim every square, before in old patches {
-    patches.get(square) is some(after) and identical(after, before.after(hour))
-  }
-
-  for _, edit patch in patches { patch.pass(hour) }
-  proof hole_gets_the_hour((old patches).values(), patches.values(), hour)
-}
-
-proof fn hole_gets_the_hour(before: [Patch], after: [Patch], hour: Hour) {
-  require after.size == before.size
-  require every at, patch in before {
-    identical(after[at], patch.after(hour)) and after[at].role == patch.role
-  }
-
-  claim identical(
-    after.filter(patch => patch.role is :in_hole),
-    before.filter(patch => patch.role is :in_hole).map(patch => patch.after(hour)),
-  )
-
-  if before.size > 0 {
-    hole_gets_the_hour(before[..before.size - 1], after[..after.size - 1], hour)
-  }
-}
-
-spec fn Lake.column_at(self, square: Square) -> Column {
-  @patches.get(square)?.column else @undisturbed
-}
-
-spec fn Lake.hole_patches(self) -> [Patch] {
-  @patches.values().filter(patch => patch.role is :in_hole)
-}
-
-spec fn Lake.hole_columns(self) -> [Column] {
-  @patches.values().filter(patch => patch.role is :in_hole).map(patch => patch.column)
+  upkeep.forget_recovered(edit @patches, @undisturbed)
 }
 
 // Returns the work that it would take to clear the swimming hole now.
@@ -267,8 +138,7 @@ export fn Lake.chopping_work(self) -> Chopping {
   claim (result.minutes > 0)
     == any _, patch in @patches { patch.role is :in_hole and not patch.column.is_open() }
 
-  hole = @patches.values().filter(patch => patch.role is :in_hole)
-  chopping.work_for(hole.map(patch => patch.column))
+  chopping.work_for(upkeep.copy_hole(@patches).map(patch => patch.column))
 }
 
 // Has the volunteers clear the swimming hole, and returns the work that it took.

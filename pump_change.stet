@@ -25,7 +25,7 @@ export fn Lake.change_pump(edit self, pump: Pump) fails SiteProblem {
   if @site.problem_with(pump) is some(problem) { fail problem }
 
   site = Site { ..@site, pump }
-  var patches = patches_for(site, current.warmth_by_square(site), @undisturbed)
+  var patches = upkeep.patches_for(site, current.warmth_by_square(site), @undisturbed)
   spec fresh = patches
   for square, patch in @patches {
     invariant every other, _ in fresh { patches.has(other) }

@@ -8,11 +8,11 @@ import ./current
 import ./forecast { ForecastDay, ForecastHour, PlanProblem }
 import ./grid { Point, Square }
 import ./hazard { Hazard }
-import ./hole { Hole }
 import ./outline { Outline }
 import ./patch { Patch, minutes_to_chop, patches_after }
 import ./schedule
 import ./site { Pump, Site, SiteProblem }
+import ./trial_hole { TrialHole }
 import ./upkeep
 import ./weather { Hour, Reading }
 

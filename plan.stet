@@ -73,7 +73,7 @@ fn Lake.follow_best_hours(edit self, watts: Int, limit: Int, day: [ForecastHour]
   claim result.is_right_for(old self, watts, limit, day) and result.keeps_settings(day)
   claim (old self).after_day(result.hours) is some(morning) and identical(morning.lake, self)
 
-  trial = Hole.new(upkeep.copy_hole(@patches))
+  trial = TrialHole.new(upkeep.copy_hole(@patches))
   hours = schedule.best_hours(trial, day, limit)
   @pass_hours(hours) catch _ { panic("the forecast has been checked") }
 

@@ -3,8 +3,8 @@
 part schedule_rules
 
 import ./forecast { ForecastHour }
-import ./hole { Hole }
 import ./patch { Patch, minutes_to_chop, patches_after }
+import ./trial_hole { TrialHole }
 import ./weather { Hour }
 
 // The pump runs in the free hours from `start` up to, but not including, `end`.
@@ -56,21 +56,21 @@ fn Choice.rank(self, limit: Int) -> (Int, Int, Int, Int, Int) {
 
 // Returns the day's hours, with the pump on as the best choice has it. `limit` is the most minutes
 // that the club wants to chop. The forecast can't have a problem.
-pub fn best_hours(hole: Hole, day: [ForecastHour], limit: Int) -> List<Hour> {
-  claim are_best(result, hole.patches(), day, limit)
+pub fn best_hours(trial: TrialHole, day: [ForecastHour], limit: Int) -> List<Hour> {
+  claim are_best(result, trial.patches(), day, limit)
 
-  run = best_choice(hole, day, limit).run
+  run = best_choice(trial, day, limit).run
   List.filled_by(day.size, at => run.hour(day, at))
 }
 
 // Tries every run, since more pumping needn't mean less chopping. Runs share the hours that they
 // begin with, so those are only worked out once.
-fn best_choice(hole: Hole, day: [ForecastHour], limit: Int) -> Choice {
-  spec first = hole.patches()
+fn best_choice(trial: TrialHole, day: [ForecastHour], limit: Int) -> Choice {
+  spec first = trial.patches()
 
   claim result.run.is_best(first, day, limit)
 
-  var best = finish_day(hole, day, no_run, proof_only(first)), waiting = copy hole
+  var best = finish_day(trial, day, no_run, proof_only(first)), waiting = copy trial
   for start in 0..day.size {
     // Until a run starts, the hole is as it would be with no run at all.
     invariant identical(waiting.patches(), patches_after(first, no_run.hours(day)[..start]))
@@ -101,17 +101,18 @@ spec fn Choice.is_best_before(
   }
 }
 
-// The hole is as it would be when these runs start, and `first` is what it began the day with.
+// The trial hole is as it would be when these runs start, and `first` is what it began the day
+// with.
 fn try_runs_from(
   start: Int,
-  take hole: Hole,
+  take trial: TrialHole,
   day: [ForecastHour],
   limit: Int,
   edit best: Choice,
   first: ProofOnly<List<Patch>>,
 ) {
   proved require 0 <= start < day.size and day[start].pump is :free
-  proved require identical(hole.patches(), patches_after(first, no_run.hours(day)[..start]))
+  proved require identical(trial.patches(), patches_after(first, no_run.hours(day)[..start]))
   proved require best.is_best_before(start, start, first, day, limit)
 
   claim best.is_best_before(start, day.size, first, day, limit)
@@ -123,31 +124,31 @@ fn try_runs_from(
 
     run = Run { start, end: last + 1 }
     prove identical(run.hours(day)[..last], Run { start, end: last }.hours(day)[..last])
-    hole.pass(run.hour(day, last))
+    trial.pass(run.hour(day, last))
     if day[last].pump is not :free { continue }
 
-    choice = finish_day(copy hole, day, run, first)
+    choice = finish_day(copy trial, day, run, first)
     if choice.rank(limit) < best.rank(limit) { best = choice }
   }
 }
 
-// The hole is as it would be when the run ends.
+// The trial hole is as it would be when the run ends.
 fn finish_day(
-  take hole: Hole,
+  take trial: TrialHole,
   day: [ForecastHour],
   run: Run,
   first: ProofOnly<List<Patch>>,
 ) -> Choice {
   proved require run.is_allowed(day)
-  proved require identical(hole.patches(), patches_after(first, run.hours(day)[..run.end]))
+  proved require identical(trial.patches(), patches_after(first, run.hours(day)[..run.end]))
 
   claim result.run == run and result.is_true(first, day)
 
   for at in run.end..day.size {
-    invariant identical(hole.patches(), patches_after(first, run.hours(day)[..at]))
+    invariant identical(trial.patches(), patches_after(first, run.hours(day)[..at]))
 
-    hole.pass(run.hour(day, at))
+    trial.pass(run.hour(day, at))
   }
 
-  Choice.new(day, run, hole.minutes())
+  Choice.new(day, run, trial.minutes())
 }

@@ -7,7 +7,7 @@ import ./samples { free_day }
 // there's nothing to chop just if it runs in the last hour.
 fn pumped(day: ForecastDay, limit: Int) -> Text {
   patch = Patch { column: Column.open_water(), pump_warmth: 1000.0, role: :in_hole }
-  hours = best_hours(Hole.new(List.filled(16, patch)), day.hours, limit)
+  hours = best_hours(TrialHole.new(List.filled(16, patch)), day.hours, limit)
   hours.map(hour => if hour.is_pump_on { "#" } else { "." }).join("")
 }
 

@@ -1,5 +1,5 @@
-// A copy of just the swimming hole, for trying out the pump's hours. No column affects another, so
-// the rest of the lake has no bearing on the chopping.
+// The planner's copy of the swimming hole, for trying out the pump's hours. No column affects
+// another, so the rest of the lake has no bearing on the chopping.
 
 import ./chopping
 import ./patch { Patch, minutes_to_chop }
@@ -9,10 +9,10 @@ import ./weather { Hour }
 // hole, most have the same warmth as the one before, or none.
 type Group { patch: Patch, count: Size }
 
-pub type Hole { groups: List<Group> }
+pub type TrialHole { groups: List<Group> }
 
 // Lists all the patches that the groups stand for.
-pub spec fn Hole.patches(self) -> [Patch] { ungrouped(@groups) }
+pub spec fn TrialHole.patches(self) -> [Patch] { ungrouped(@groups) }
 
 spec fn ungrouped(groups: [Group]) -> [Patch] {
   last = groups.last() else return []
@@ -23,7 +23,7 @@ spec fn copies(patch: Patch, count: Int) -> [Patch] {
   if count <= 0 { [] } else { copies(patch, count - 1) + [patch] }
 }
 
-pub fn Hole.new(patches: [Patch]) -> Hole {
+pub fn TrialHole.new(patches: [Patch]) -> TrialHole {
   claim identical(result.patches(), patches)
 
   var groups = List<Group>()
@@ -37,11 +37,11 @@ pub fn Hole.new(patches: [Patch]) -> Hole {
     }
   }
 
-  Hole { groups }
+  TrialHole { groups }
 }
 
 // Takes the hole through an hour whose readings are all in range.
-pub fn Hole.pass(edit self, hour: Hour) {
+pub fn TrialHole.pass(edit self, hour: Hour) {
   claim identical(@patches(), (old self).patches().map(patch => patch.after(hour)))
 
   for edit group in @groups { group.patch.pass(hour) }
@@ -49,7 +49,7 @@ pub fn Hole.pass(edit self, hour: Hour) {
 }
 
 // Returns how long it would take to chop the hole now.
-pub fn Hole.minutes(self) -> Int {
+pub fn TrialHole.minutes(self) -> Int {
   claim result == minutes_to_chop(@patches())
 
   proof groups_add_up(@groups)

@@ -17,10 +17,10 @@ test "a hole takes as long to chop as its patches would one by one" (
     List.filled(stretch.count, Patch { column, pump_warmth, role: :in_hole })
   })
 
-  var hole = Hole.new(patches)
+  var trial = TrialHole.new(patches)
   for hour in hours {
-    hole.pass(hour.hour())
+    trial.pass(hour.hour())
     for edit patch in patches { patch.pass(hour.hour()) }
-    expect hole.minutes() == chopping.work_for(patches.map(patch => patch.column)).minutes
+    expect trial.minutes() == chopping.work_for(patches.map(patch => patch.column)).minutes
   }
 }

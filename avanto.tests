@@ -1,13 +1,6 @@
-import ./samples { AnyHour, at, club, hour_at, pumping_at, rectangle }
-
-fn Lake.profile_at(self, east: F64, north: F64) -> Profile {
-  :lake(profile) = @spot_at(at(east, north)) else panic("the test's point is in the lake")
-  profile
-}
-
-// The club's lake, with a pump that's small enough for quick tests. It reaches 5 metres.
-fn small_site() -> Site {
-  Site { ..club(), pump: site.Pump { ..club().pump, litres_per_second: 4.0 } }
+import ./sample_lakes { chopped_lake, open_area, profile_at }
+import ./samples {
+  AnyHour, at, dry_column, example_site, hour_at, pumping_at, rectangle, small_site, stack,
 }
 
 fn lake_after(count: Size, hour: Hour, take place: Site = small_site()) -> Lake {
@@ -16,7 +9,9 @@ fn lake_after(count: Size, hour: Hour, take place: Site = small_site()) -> Lake 
   lake
 }
 
-test "a bad site is refused" { expect Lake.new(Site { ..club(), dock: [] }) fails :bad_dock }
+test "a bad site is refused" {
+  expect Lake.new(Site { ..example_site(), dock: [] }) fails :bad_dock
+}
 
 test "a spot is off the map, land, dock or lake" {
   lake = Lake.new(small_site())
@@ -25,27 +20,27 @@ test "a spot is off the map, land, dock or lake" {
   expect lake.spot_at(at(0.0, 7.0)) == :dock
 
   layers: List<Layer> = [Layer { material: :black_ice, thickness: 200_000 }]
-  expect lake.profile_at(0.0, 9.0) == Profile { layers, total: 200_000, hazard: :untested_ice }
+  expect profile_at(lake, 0.0, 9.0) == Profile { layers, total: 200_000, hazard: :untested_ice }
 }
 
 test "with the pump off, the whole lake freezes alike" {
   lake = lake_after(24, hour_at(-10.0))
   expect lake.undisturbed_profile().total > 200_000
-  expect lake.profile_at(0.0, 9.0) == lake.undisturbed_profile()
+  expect profile_at(lake, 0.0, 9.0) == lake.undisturbed_profile()
 }
 
 test "the pump opens the ice above it, thins it further out, and leaves the rest alone" {
   lake = lake_after(72, pumping_at(-5.0))
-  expect lake.profile_at(0.0, 9.0).hazard == :open_water
-  expect lake.profile_at(0.0, 12.0).hazard == :thinned_ice
-  expect lake.profile_at(0.0, 12.0).total < lake.profile_at(0.0, 13.0).total
-  expect lake.profile_at(0.0, 15.0) == lake_after(72, hour_at(-5.0)).undisturbed_profile()
+  expect profile_at(lake, 0.0, 9.0).hazard == :open_water
+  expect profile_at(lake, 0.0, 12.0).hazard == :thinned_ice
+  expect profile_at(lake, 0.0, 12.0).total < profile_at(lake, 0.0, 13.0).total
+  expect profile_at(lake, 0.0, 15.0) == lake_after(72, hour_at(-5.0)).undisturbed_profile()
 }
 
 test "the current passes under the dock" {
   pump = site.Pump { ..small_site().pump, position: at(-1.5, 4.0) }
-  lake = lake_after(1, pumping_at(-5.0), Site { ..club(), pump })
-  expect lake.profile_at(1.5, 4.0).hazard == :thinned_ice
+  lake = lake_after(1, pumping_at(-5.0), Site { ..small_site(), pump })
+  expect profile_at(lake, 1.5, 4.0).hazard == :thinned_ice
 }
 
 // A week's pumping beside a wall at 45 degrees, which is this wide from west to east.
@@ -60,9 +55,9 @@ fn lake_with_wall(width: F64) -> Lake {
 test "a thin slanting wall turns the current as a thicker one does" {
   (thin, thick) = (lake_with_wall(0.4), lake_with_wall(0.5))
   for lake in [thick, thin] {
-    expect lake.profile_at(-13.0, 9.0).hazard == :thinned_ice
-    expect lake.profile_at(8.0, 5.5).hazard == :untested_ice
-    expect lake.profile_at(8.0, 5.5).total == 185_485
+    expect profile_at(lake, -13.0, 9.0).hazard == :thinned_ice
+    expect profile_at(lake, 8.0, 5.5).hazard == :untested_ice
+    expect profile_at(lake, 8.0, 5.5).total == 185_485
   }
 
   listed = Set.of(thin.thinned_ice().map(thinned => thinned.square))
@@ -124,11 +119,6 @@ test "the thinned ice is just the spots that are marked as thinned" (hours: Hour
   expect Set.of(lake.thinned_ice().map(thinned => thinned.square)) == lake.nearby(:thinned_ice)
 }
 
-fn Lake.open_area(self) -> F64 {
-  :open(shape) = @opening() else panic("the test expects an opening")
-  shape.square_metres
-}
-
 test "the opening has no edge until the lake freezes, and closes if the pump is off" {
   open_site = Site {
     ..small_site(),
@@ -142,11 +132,11 @@ test "the opening has no edge until the lake freezes, and closes if the pump is 
 
 test "the opening shrinks in a harder frost, and grows with warmer water" {
   var lake = lake_after(120, pumping_at(-5.0))
-  mild = lake.open_area()
+  mild = open_area(lake)
   lake.pass_hours([pumping_at(-15.0)])
-  cold = lake.open_area()
+  cold = open_area(lake)
   lake.pass_hours(List.filled(3, Hour { ..pumping_at(-15.0), bottom_water_celsius: 4.0 }))
-  expect cold < lake.open_area() < mild
+  expect cold < open_area(lake) < mild
 }
 
 // Expects the opening to be the same after each of some hours, and returns its area.
@@ -158,13 +148,13 @@ fn Lake.steady_area(edit self, count: Size, hour: Hour) -> F64 {
     expect @opening() == first
   }
 
-  @open_area()
+  open_area(self)
 }
 
 test "in steady snow the opening stays small and steady" {
   dry = Hour { ..pumping_at(-3.0), wind_metres_per_second: 3.0 }
   var lake = lake_after(72, dry, example_site())
-  expect lake.open_area() == 32.0625
+  expect open_area(lake) == 32.0625
   expect 12.5 <= lake.steady_area(48, Hour { ..dry, precipitation_millimetres: 2.0 }) <= 13.0
 }
 
@@ -178,9 +168,9 @@ test "the film at the opening's rim is chopped like any ice" {
 test "in snow and wind, a large pump's opening is what it can keep open" {
   set_time_limit(120s)
   dry = Hour { ..pumping_at(-8.0), wind_metres_per_second: 8.0 }
-  pump = site.Pump { ..club().pump, litres_per_second: 100.0 }
+  pump = site.Pump { ..example_site().pump, litres_per_second: 100.0 }
   var lake = lake_after(72, dry, Site { ..example_site(), pump })
-  expect lake.open_area() == 124.4375
+  expect open_area(lake) == 124.4375
   expect 50.0 <= lake.steady_area(240, Hour { ..dry, precipitation_millimetres: 2.0 }) <= 53.0
 }
 
@@ -199,7 +189,8 @@ fn after_sun(
   }
 
   first_cover = site.Cover { black_ice: 100_000, snow_ice, snow }
-  lake_after(count, sunny, Site { ..club(), first_cover }).undisturbed_profile().stack()
+  lake = lake_after(count, sunny, Site { ..example_site(), first_cover })
+  stack(lake.undisturbed_profile().layers)
 }
 
 test "a trace of snow in each hour doesn't stop the sun's melting" {
@@ -218,19 +209,15 @@ test "the sun gets through snow that's thinner than a centimetre" {
 fn snowy_skin_after(count: Size, black_ice: Int, snow_ice: Int) -> Lake {
   calm = Hour { ..hour_at(0.0), wind_metres_per_second: 0.0 }
   first_cover = site.Cover { black_ice, snow_ice, snow: 1000 }
-  lake_after(count, calm, Site { ..club(), first_cover })
-}
-
-fn Profile.stack(self) -> List<(column.Material, Int)> {
-  @layers.map(layer => (layer.material, layer.thickness))
+  lake_after(count, calm, Site { ..example_site(), first_cover })
 }
 
 test "the lake bed has to melt the snow on a skin of black ice before the lake opens" {
   first = snowy_skin_after(1, 10, 0)
-  expect first.undisturbed_profile().stack() == [(:black_ice, 1), (:slush, 716), (:snow, 240)]
+  expect stack(first.undisturbed_profile().layers) == [(:black_ice, 1), (:slush, 716), (:snow, 240)]
   expect first.opening() == :closed
 
-  expect snowy_skin_after(14, 10, 0).undisturbed_profile().stack()
+  expect stack(snowy_skin_after(14, 10, 0).undisturbed_profile().layers)
     == [(:black_ice, 1), (:slush, 14), (:snow, 6)]
 
   last = snowy_skin_after(15, 10, 0)
@@ -238,14 +225,14 @@ test "the lake bed has to melt the snow on a skin of black ice before the lake o
 }
 
 test "the last micrometre of a skin of snow ice is snow ice" {
-  expect snowy_skin_after(1, 0, 10).undisturbed_profile().stack()
+  expect stack(snowy_skin_after(1, 0, 10).undisturbed_profile().layers)
     == [(:snow_ice, 1), (:slush, 716), (:snow, 239)]
 }
 
 test "slush on a micrometre of ice is thinned ice, and freezes and is chopped like any other" {
   first_cover = site.Cover { black_ice: 100, snow_ice: 0, snow: 100_000 }
   var lake = lake_after(1, pumping_at(0.0), Site { ..small_site(), first_cover })
-  skin = lake.profile_at(0.0, 10.0)
+  skin = profile_at(lake, 0.0, 10.0)
   expect skin.layers.map(layer => layer.material) == [:black_ice, :slush, :snow]
   expect skin.hazard == :thinned_ice and lake.opening() == :closed
   expect lake.thinned_ice()
@@ -255,9 +242,9 @@ test "slush on a micrometre of ice is thinned ice, and freezes and is chopped li
   expect work.square_metres == 12.0 and work.thickest_ice == 1 and work.kilograms > 12 * 50
 
   lake.pass_hours([hour_at(-10.0)])
-  expect lake.profile_at(0.0, 10.0).layers[2].material == :snow_ice
+  expect profile_at(lake, 0.0, 10.0).layers[2].material == :snow_ice
   _ = lake.chop()
-  expect lake.open_area() == 12.0
+  expect open_area(lake) == 12.0
 }
 
 test "the opening is just the spots that are marked as open water" (hours: Hours) {
@@ -291,19 +278,8 @@ test "a hole that's out of the pump's reach is chopped too, and refreezes as thi
   expect lake.chop().square_metres == 1.0
 
   lake.pass_hours([pumping_at(-10.0)])
-  expect lake.profile_at(20.5, 8.5).hazard == :thinned_ice
+  expect profile_at(lake, 20.5, 8.5).hazard == :thinned_ice
   expect lake.chopping_work().thickest_ice == 2305
-}
-
-// The site in README.md.
-fn example_site() -> Site {
-  Site { ..club(), first_cover: site.Cover { black_ice: 100_000, snow_ice: 0, snow: 0 } }
-}
-
-fn chopped_lake() -> Lake {
-  var lake = Lake.new(example_site())
-  _ = lake.chop()
-  lake
 }
 
 test "a hole may repeat a corner, or touch its own side" {
@@ -391,7 +367,7 @@ fn is_in_box(square: Square, west: Int, south: Int, east: Int, north: Int) -> Bo
 type Model { columns: Map<Square, Column>, undisturbed: Column, warmth: Map<Square, F64> }
 
 fn Model.new(cover: site.Cover) -> Model {
-  first = Column.dry(cover.black_ice, cover.snow_ice, cover.snow) else panic("the snow lies on ice")
+  first = dry_column(cover.black_ice, cover.snow_ice, cover.snow)
   var columns = Map<Square, Column>()
   for x in 0..28 {
     for y in 0..12 {

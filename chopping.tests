@@ -1,5 +1,7 @@
+import ./samples { dry_column }
+
 fn squares_of(count: Size, black_ice: Size, snow_ice: Size, snow: Size) -> List<Column> {
-  List.filled(count, Column.dry(black_ice, snow_ice, snow) else panic("the snow lies on ice"))
+  List.filled(count, dry_column(black_ice, snow_ice, snow))
 }
 
 test "clear water takes no work" {
@@ -22,7 +24,7 @@ test "the work covers every layer of every square" {
 
 // A square metre has 275.1 kg of black ice, 18 kg of slush, 9 kg of crust and 27.9 kg of snow.
 test "slush has to be lifted out, but only its crust counts as ice" {
-  var column = Column.dry(300_000, 0, 123_000) else panic("the snow lies on ice")
+  var column = dry_column(300_000, snow: 123_000)
   column.flood()
   _ = column.freeze_top_slush(10_000 * 200)
   expect column.slush() == 20_000

@@ -1,10 +1,4 @@
-fn dry(black_ice: Micrometres, snow_ice: Micrometres, snow: Micrometres) -> Column {
-  Column.dry(black_ice, snow_ice, snow) else panic("the test's snow lies on ice")
-}
-
-fn Column.stack(self) -> List<(Material, Int)> {
-  @layers().map(layer => (layer.material, layer.thickness))
-}
+import ./samples { dry_column, stack }
 
 // Returns what the top micrometre is made of.
 fn Column.surface(self) -> Material? {
@@ -26,12 +20,12 @@ test "open water has no layers" {
 
 test "snow can't lie on open water" {
   expect Column.dry(0, 0, 1) is none
-  expect dry(0, 1, 1).stack() == [(:snow_ice, 1), (:snow, 1)]
+  expect stack(dry_column(0, 1, 1).layers()) == [(:snow_ice, 1), (:snow, 1)]
 }
 
 test "layers are listed from the bottom up, without the empty ones" {
   column = twice_flooded()
-  expect column.stack()
+  expect stack(column.layers())
     == [(:black_ice, 10), (:snow_ice, 20), (:slush, 30), (:snow_ice, 40), (:slush, 50), (:snow, 60)]
   expect (column.ice(), column.slush(), column.total()) == (70, 80, 210)
 }
@@ -60,27 +54,28 @@ test "a mean counts each layer by its thickness in the top, or in all of a thinn
 test "cold freezes the top slush first" {
   var column = twice_flooded()
   expect column.freeze_top_slush(20 * 200 + 199) == 0
-  expect column.stack()[4..] == [(:slush, 30), (:snow_ice, 20), (:snow, 60)]
+  expect stack(column.layers())[4..] == [(:slush, 30), (:snow_ice, 20), (:snow, 60)]
 }
 
 test "slush that freezes through joins the snow ice under it" {
   var column = twice_flooded()
   expect column.freeze_top_slush(50 * 200) == 0
-  expect column.stack()[2..] == [(:slush, 30), (:snow_ice, 90), (:snow, 60)]
+  expect stack(column.layers())[2..] == [(:slush, 30), (:snow_ice, 90), (:snow, 60)]
   expect column.freeze_top_slush(30 * 200 + 7) == 7
-  expect column.stack() == [(:black_ice, 10), (:snow_ice, 140), (:snow, 60)]
+  expect stack(column.layers()) == [(:black_ice, 10), (:snow_ice, 140), (:snow, 60)]
 }
 
 test "black ice grows under snow ice" {
-  var column = dry(0, 20, 5)
+  var column = dry_column(0, 20, 5)
   column.grow_black_ice(3 * 306)
-  expect column.stack() == [(:black_ice, 3), (:snow_ice, 20), (:snow, 5)]
+  expect stack(column.layers()) == [(:black_ice, 3), (:snow_ice, 20), (:snow, 5)]
 }
 
 test "warm air melts the layers from the top down" {
   var column = twice_flooded()
   column.melt_from_above(60 * 100 + 50 * 100 + 15 * 300)
-  expect column.stack() == [(:black_ice, 10), (:snow_ice, 20), (:slush, 30), (:snow_ice, 25)]
+  expect stack(column.layers())
+    == [(:black_ice, 10), (:snow_ice, 20), (:slush, 30), (:snow_ice, 25)]
   column.melt_from_above(1_000_000)
   expect column.is_open()
 }
@@ -88,14 +83,14 @@ test "warm air melts the layers from the top down" {
 test "warm water melts slush and snow before the last micrometre of ice under them" {
   var column = twice_flooded()
   column.melt_from_below(10 * 306 + 19 * 300 + 10 * 100)
-  expect column.stack()
+  expect stack(column.layers())
     == [(:snow_ice, 1), (:slush, 20), (:snow_ice, 40), (:slush, 50), (:snow, 60)]
   column.melt_from_below(20 * 100 + 6 * 300)
-  expect column.stack() == [(:snow_ice, 35), (:slush, 50), (:snow, 60)]
+  expect stack(column.layers()) == [(:snow_ice, 35), (:slush, 50), (:snow, 60)]
   column.melt_from_below(34 * 300 + 50 * 100 + 15 * 100)
-  expect column.stack() == [(:snow_ice, 1), (:snow, 45)]
+  expect stack(column.layers()) == [(:snow_ice, 1), (:snow, 45)]
   column.melt_from_below(45 * 100 + 299)
-  expect column.stack() == [(:snow_ice, 1)]
+  expect stack(column.layers()) == [(:snow_ice, 1)]
   column.melt_from_below(300)
   expect column.is_open() and column.total() == 0
 }
@@ -108,18 +103,18 @@ test "snow doesn't settle on open water" {
 
 // 30 cm of black ice floats 2.49 cm high, which carries just 8.3 cm of snow.
 test "ice floods once it has more snow than it can carry" {
-  var column = dry(300_000, 0, 83_000)
+  var column = dry_column(300_000, 0, 83_000)
   column.flood()
   expect column.slush() == 0
 
   column.add_snow(40_000)
   column.flood()
-  expect column.stack() == [(:black_ice, 300_000), (:slush, 30_000), (:snow, 93_000)]
+  expect stack(column.layers()) == [(:black_ice, 300_000), (:slush, 30_000), (:snow, 93_000)]
 }
 
 test "a second flood lies on a thick crust, and lifts a thin one" {
   crust = each(9_999, 10_000)
-  var column = dry(300_000, 0, 123_000)
+  var column = dry_column(300_000, 0, 123_000)
   column.flood()
   expect column.freeze_top_slush(crust * 200) == 0
   column.add_snow(4_000)
@@ -131,7 +126,7 @@ test "a second flood lies on a thick crust, and lifts a thin one" {
     [(:slush, 23_001), (:snow_ice, 9_999), (:snow, 94_000)]
   }
 
-  expect column.stack()[1..] == expected
+  expect stack(column.layers())[1..] == expected
 }
 
 // A plain model of a column: a list of layers from the bottom up, changed a micrometre at a time.
@@ -218,7 +213,7 @@ type Steps = List<Step> where it.size <= 10
 
 // Takes the steps on a column and on the model, with a flood after each, and returns the column.
 fn compare_with_model(steps: [Step]) -> Column {
-  var column = dry(10_000, 0, 0)
+  var column = dry_column(10_000, 0, 0)
   var model = Model { layers: [Layer { material: :black_ice, thickness: 10_000 }] }
   for step in steps {
     match step {
@@ -262,7 +257,7 @@ test "any heat from below melts thin layers as it does a plain list" (
   floods: [(Thin, Thin); 2],
   snow: Thin,
 ) {
-  var before = dry(black_ice, if black_ice == 0 { snow_ice + 1 } else { snow_ice }, snow)
+  var before = dry_column(black_ice, if black_ice == 0 { snow_ice + 1 } else { snow_ice }, snow)
   for (slush, crust) in floods {
     if slush > 0 { before.floods.push(Flood { slush, crust }) }
     if crust == 0 { break }

@@ -1,11 +1,11 @@
 import ./grid { Point }
-import ./samples { at, club, rectangle }
+import ./samples { at, example_site, rectangle }
 import ./site { Pump }
 
 // The pump is in the middle of square (0, 0), far from any shore.
 fn open_lake(litres_per_second: F64, heading_degrees: F64?) -> Site {
   pump = Pump { position: at(0.125, 0.125), litres_per_second, heading_degrees }
-  Site { ..club(), shoreline: rectangle(-500.0, -500.0, 500.0, 500.0), pump }
+  Site { ..example_site(), shoreline: rectangle(-500.0, -500.0, 500.0, 500.0), pump }
 }
 
 // Returns how many squares the current covers in a straight line from square (0, 0).

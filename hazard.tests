@@ -1,6 +1,7 @@
+import ./samples { dry_column }
+
 fn hazard_beside_lake(black_ice: Size, snow_ice: Size, snow: Size) -> Hazard {
-  undisturbed = Column.dry(300, 100, 0) else panic("it has no snow")
-  of(Column.dry(black_ice, snow_ice, snow) else panic("the snow lies on ice"), undisturbed)
+  of(dry_column(black_ice, snow_ice, snow), dry_column(300, 100, 0))
 }
 
 test hazard_beside_lake {

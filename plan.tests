@@ -1,5 +1,8 @@
 import random
-import ./samples { AnyHour, club, free_day, hour_at, pumping_at, rectangle, snowing_at }
+import ./sample_lakes { chopped_lake }
+import ./samples {
+  AnyHour, example_site, free_day, hour_at, pumping_at, rectangle, small_site, snowing_at,
+}
 
 fn plan_for(day: ForecastDay, limit: Int = 15) -> DayPlan {
   chopped_lake().plan(750, limit, [day]).days[0]
@@ -202,9 +205,9 @@ fn AnyForecastHour.hour(self) -> ForecastHour {
 // The smallest pump, with a long hole whose far end is out of its reach.
 fn narrow_lake() -> Lake {
   Lake.new(Site {
-    ..club(),
+    ..example_site(),
     hole: rectangle(-0.5, 8.0, 0.5, 13.0),
-    pump: site.Pump { ..club().pump, litres_per_second: 1.0 },
+    pump: site.Pump { ..example_site().pump, litres_per_second: 1.0 },
     first_cover: site.Cover { black_ice: 500, snow_ice: 0, snow: 0 },
   })
 }

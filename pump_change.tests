@@ -1,4 +1,5 @@
-import ./samples { at, club, free_day, hour_at, pumping_at }
+import ./sample_lakes { chopped_lake, open_area, profile_at }
+import ./samples { at, example_site, free_day, hour_at, pumping_at, stack }
 
 fn pump_at(east: F64, north: F64, litres_per_second: F64 = 20.0, heading: F64? = none) -> Pump {
   Pump { position: at(east, north), litres_per_second, heading_degrees: heading }
@@ -11,7 +12,7 @@ fn Lake.pass_night(edit self, is_pump_on: Bool = true) {
 // The work's area, weight and minutes, the opening's area, and the number of thinned squares.
 fn Lake.figures(self) -> (F64, Int, Int, F64, Int) {
   work = @chopping_work()
-  (work.square_metres, work.kilograms, work.minutes, @open_area(), @thinned_ice().size)
+  (work.square_metres, work.kilograms, work.minutes, open_area(self), @thinned_ice().size)
 }
 
 const usual_figures = (1.375, 3, 3, 10.625, 5974)
@@ -43,10 +44,10 @@ test "a pump that's moved away opens the ice there, and no longer warms its old 
 
   work = lake.chopping_work()
   expect (work.square_metres, work.kilograms, work.minutes) == (12.0, 632, 44)
-  expect lake.open_area() == 0.5 and lake.profile_at(60.0, 40.0).hazard == :open_water
-  expect lake.profile_at(0.0, 15.0).stack() == [(:black_ice, 133_787)]
-  expect lake.profile_at(0.0, 15.0) == lake.undisturbed_profile()
-  expect lake.profile_at(0.0, 15.0).hazard == :untested_ice
+  expect open_area(lake) == 0.5 and profile_at(lake, 60.0, 40.0).hazard == :open_water
+  expect stack(profile_at(lake, 0.0, 15.0).layers) == [(:black_ice, 133_787)]
+  expect profile_at(lake, 0.0, 15.0) == lake.undisturbed_profile()
+  expect profile_at(lake, 0.0, 15.0).hazard == :untested_ice
 }
 
 test "turning the pump up changes nothing at once, and carries on from the ice that's there" {
@@ -59,14 +60,14 @@ test "turning the pump up changes nothing at once, and carries on from the ice t
   _ = lake.chop()
   lake.pass_night()
   expect lake.figures() == (0.0, 0, 0, 12.0, 12_351)
-  expect lake.profile_at(0.0, 15.0).stack() is [(:black_ice, 100_500..=101_000)]
+  expect stack(profile_at(lake, 0.0, 15.0).layers) is [(:black_ice, 100_500..=101_000)]
 }
 
 test "giving the same pump again changes nothing" {
   var lake = chopped_lake()
   lake.pass_night()
   var other = copy lake
-  lake.change_pump(club().pump)
+  lake.change_pump(example_site().pump)
   expect_same_results(lake, other)
 
   _ = lake.chop()
@@ -107,7 +108,7 @@ test "a plan after a change uses the new pump, and comes true" {
 test "places where the pump never ran leave nothing to follow" {
   var lake = chopped_lake()
   for step in 0..200 { lake.change_pump(pump_at(-400.0 + 4.0 * F64(step), 100.0)) }
-  lake.change_pump(club().pump)
+  lake.change_pump(example_site().pump)
   expect_same_results(lake, chopped_lake())
 
   lake.pass_night()
@@ -121,13 +122,13 @@ test "thinned ice and open water that the pump leaves behind stay in the results
   var stopped = copy lake
 
   lake.change_pump(pump_at(-60.0, 40.0))
-  expect lake.profile_at(60.0, 40.0).hazard == :open_water
+  expect profile_at(lake, 60.0, 40.0).hazard == :open_water
   expect lake.opening() == stopped.opening() and lake.thinned_ice() == stopped.thinned_ice()
 
   // They then freeze just as if the pump had been switched off.
   lake.pass_night()
   stopped.pass_night(is_pump_on: false)
-  expect lake.profile_at(60.0, 40.0).hazard == :thinned_ice
+  expect profile_at(lake, 60.0, 40.0).hazard == :thinned_ice
   expect lake.thinned_ice().filter(listed => listed.square.x > 0) == stopped.thinned_ice()
 }
 
@@ -143,11 +144,11 @@ test "a pump that comes back finds its ice as if it had stayed, and been off" {
   expect (work.square_metres, work.kilograms, work.minutes) == (10.375, 569, 40)
   expect work == stayed.chopping_work()
 
-  near = lake.profile_at(0.0, 15.0)
+  near = profile_at(lake, 0.0, 15.0)
   expect near.hazard == :thinned_ice and near.total == 128_025
-  expect near == stayed.profile_at(0.0, 15.0)
+  expect near == profile_at(stayed, 0.0, 15.0)
 
-  far = lake.profile_at(60.0, 40.0)
+  far = profile_at(lake, 60.0, 40.0)
   expect far.hazard == :thinned_ice and far.total == 31_858
 }
 
@@ -158,7 +159,7 @@ test "ice that was left behind is forgotten once it matches the rest of the lake
     lake.pass_night()
   }
 
-  lake.change_pump(club().pump)
+  lake.change_pump(example_site().pump)
   lake.pass_night()
   expect lake.patches.size > 3 * chopped_lake().patches.size
 
@@ -170,12 +171,12 @@ test "ice that was left behind is forgotten once it matches the rest of the lake
 // Without snow on it, the old opening freezes faster than the lake around it.
 test "ice that was left behind is kept even if it's thicker than the rest of the lake" {
   first_cover = site.Cover { black_ice: 50_000, snow_ice: 0, snow: 12_000 }
-  var lake = Lake.new(Site { ..club(), pump: pump_at(60.0, 40.0, 4.0), first_cover })
+  var lake = Lake.new(Site { ..example_site(), pump: pump_at(60.0, 40.0, 4.0), first_cover })
   lake.pass_hours(List.filled(24, pumping_at(-1.0)))
   lake.pass_hours(List.filled(240, hour_at(-20.0)))
-  thick = lake.profile_at(60.0, 40.0)
+  thick = profile_at(lake, 60.0, 40.0)
   expect thick.hazard == :untested_ice and thick.total > lake.undisturbed_profile().total
 
-  lake.change_pump(club().pump)
-  expect lake.profile_at(60.0, 40.0) == thick
+  lake.change_pump(example_site().pump)
+  expect profile_at(lake, 60.0, 40.0) == thick
 }

@@ -1,5 +1,7 @@
-// Inputs that several modules' tests share.
+// The hours, columns and sites that several modules' tests share. Whole lakes are in
+// sample_lakes.tests.
 
+import ./column { Column, Layer, Material, Micrometres }
 import ./forecast { ForecastDay, ForecastHour }
 import ./grid { Point }
 import ./site { Cover, Pump, Site }
@@ -65,19 +67,44 @@ pub fn AnyHour.hour(self) -> Hour {
   }
 }
 
+// A column with no slush.
+pub fn dry_column(
+  black_ice: Micrometres,
+  snow_ice: Micrometres = 0,
+  snow: Micrometres = 0,
+) -> Column {
+  Column.dry(black_ice, snow_ice, snow) else panic("the test's snow lies on ice")
+}
+
+// Turns layers into pairs, which are shorter to write out.
+pub fn stack(layers: [Layer]) -> List<(Material, Int)> {
+  layers.map(layer => (layer.material, layer.thickness))
+}
+
 pub fn at(east: F64, north: F64) -> Point { Point { east, north } }
 
 pub fn rectangle(west: F64, south: F64, east: F64, north: F64) -> List<Point> {
   [at(west, south), at(east, south), at(east, north), at(west, north)]
 }
 
-// A lake north of a straight shore, with a hole of 4 by 3 metres at the end of an 8 metre dock.
-pub fn club() -> Site {
+// The site in README.md's example. It's a lake north of a straight shore, with a hole of 4 by 3
+// metres at the end of an 8 metre dock.
+pub fn example_site() -> Site {
   Site {
     shoreline: rectangle(-500.0, 0.0, 500.0, 800.0),
     dock: rectangle(-1.0, -2.0, 1.0, 8.0),
     hole: rectangle(-2.0, 8.0, 2.0, 11.0),
     pump: Pump { position: at(0.0, 9.0), litres_per_second: 20.0, heading_degrees: none },
+    first_cover: Cover { black_ice: 100_000, snow_ice: 0, snow: 0 },
+  }
+}
+
+// The same place with 20 cm of ice, and a pump that's small enough for quick tests. It reaches 5
+// metres.
+pub fn small_site() -> Site {
+  Site {
+    ..example_site(),
+    pump: Pump { ..example_site().pump, litres_per_second: 4.0 },
     first_cover: Cover { black_ice: 200_000, snow_ice: 0, snow: 0 },
   }
 }

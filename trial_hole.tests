@@ -1,5 +1,5 @@
 import ./column { Column }
-import ./samples { AnyHour }
+import ./samples { AnyHour, dry_column }
 
 // There are only four kinds of patch, so that neighbours are often alike, or differ in one way.
 data Stretch { is_frozen: Bool, is_warmed: Bool, count: u8 }
@@ -10,9 +10,8 @@ test "a hole takes as long to chop as its patches would one by one" (
   stretches: Stretches,
   hours: Hours,
 ) {
-  ice = Column.dry(50_000, 0, 0) else panic("there's no snow")
   var patches = stretches.flat_map(stretch => {
-    column = if stretch.is_frozen { ice } else { Column.open_water() }
+    column = if stretch.is_frozen { dry_column(50_000) } else { Column.open_water() }
     pump_warmth = if stretch.is_warmed { 100.0 } else { 0.0 }
     List.filled(stretch.count, Patch { column, pump_warmth, role: :in_hole })
   })

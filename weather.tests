@@ -1,9 +1,5 @@
 import ./column { Layer }
-import ./samples { AnyHour, hour_at, pumping_at, snowing_at }
-
-fn covered(black_ice: Micrometres, snow: Micrometres) -> Column {
-  Column.dry(black_ice, 0, snow) else panic("the test's snow lies on ice")
-}
+import ./samples { AnyHour, dry_column, hour_at, pumping_at, snowing_at }
 
 fn after_hours(count: Int, hour: Hour, take start: Column, pump_warmth: F64 = 0.0) -> Column {
   var column = start
@@ -53,18 +49,18 @@ test "bare ice grows as Stefan's law says" {
 test "open water doesn't outgrow older ice in a freezing gale" {
   gale = Hour { ..hour_at(-30.0), wind_metres_per_second: 30.0 }
   refrozen = after_hours(1, gale, Column.open_water()).total()
-  expect refrozen < after_hours(1, gale, covered(10_000, 0)).total()
+  expect refrozen < after_hours(1, gale, dry_column(10_000)).total()
   expect 25_940 <= refrozen <= 25_964
 }
 
 // 10 degrees across 1/20 + 0.3/2.2 + 0.046/0.23 m2K/W is 25.9 W/m2, less the lake bed's 2.
 test "snow slows the ice's growth" {
-  expect after_hours(1, hour_at(-10.0), covered(300_000, 46_000)).black_ice == 300_280
-  expect after_hours(1, hour_at(-10.0), covered(300_000, 0)).black_ice == 300_607
+  expect after_hours(1, hour_at(-10.0), dry_column(300_000, snow: 46_000)).black_ice == 300_280
+  expect after_hours(1, hour_at(-10.0), dry_column(300_000)).black_ice == 300_607
 }
 
 test "a heavy snowfall makes slush, which has to freeze before the black ice grows again" {
-  flooded = after_hours(20, snowing_at(0.0), covered(200_000, 0))
+  flooded = after_hours(20, snowing_at(0.0), dry_column(200_000))
   expect flooded.layers().map(layer => layer.material) == [:black_ice, :slush, :snow]
   expect flooded.slush() + flooded.snow == 200_000
 
@@ -81,17 +77,17 @@ test "a heavy snowfall makes slush, which has to freeze before the black ice gro
 }
 
 test "a film of slush doesn't let the frost skip the ice under it" {
-  filmed = after_hours(1, hour_at(0.0), covered(300_000, 83_000))
+  filmed = after_hours(1, hour_at(0.0), dry_column(300_000, snow: 83_000))
   expect filmed.slush() == 4
 
   growth = after_hours(1, hour_at(-10.0), filmed).black_ice - filmed.black_ice
-  dry_growth = after_hours(1, hour_at(-10.0), covered(300_000, 83_000)).black_ice - 300_000
+  dry_growth = after_hours(1, hour_at(-10.0), dry_column(300_000, snow: 83_000)).black_ice - 300_000
   expect dry_growth - 3 <= growth < dry_growth
 }
 
 test "rain and meltwater make no slush" {
   rain = Hour { ..hour_at(1.5), precipitation_millimetres: 20.0 }
-  column = after_hours(10, rain, covered(300_000, 50_000))
+  column = after_hours(10, rain, dry_column(300_000, snow: 50_000))
   expect column.slush() == 0 and column.snow == 50_000 - 10 * 1080
 }
 
@@ -102,19 +98,19 @@ test "snow in open water helps it to freeze" {
 
 test "the sun melts dark ice faster than snow" {
   sunny = Hour { ..hour_at(0.0), sun_watts_per_square_metre: 400.0 }
-  expect after_hours(1, sunny, covered(300_000, 0)).black_ice == 300_000 - 3294 - 23
-  expect after_hours(1, sunny, covered(300_000, 50_000)).snow == 50_000 - 2160
+  expect after_hours(1, sunny, dry_column(300_000)).black_ice == 300_000 - 3294 - 23
+  expect after_hours(1, sunny, dry_column(300_000, snow: 50_000)).snow == 50_000 - 2160
 }
 
 // Has 300 mm of black ice, and 30 mm of slush from which the snow has melted.
 fn bare_slush() -> Column {
-  var column = covered(300_000, 123_000)
+  var column = dry_column(300_000, snow: 123_000)
   column.flood()
   column.melt_from_above(93_000 * 100)
   column
 }
 
-fn bare_snow_ice() -> Column { Column.dry(300_000, 50_000, 0) else panic("it has no snow") }
+fn bare_snow_ice() -> Column { dry_column(300_000, snow_ice: 50_000) }
 
 // An hour of 400 W/m2 is 1440 kJ/m2. A millimetre of slush takes 100 of them, and of snow ice 300.
 test "slush absorbs 60% of the sun, and snow ice 50%" {
@@ -133,8 +129,9 @@ test "open water absorbs 90% of the sun" {
 
 // 3 mm of water make 10 mm of snow, and the air melts 0.72 mm for each degree.
 test "precipitation is snow at 1 degree, and rain just above that" {
-  expect after_hours(1, snowing_at(1.0), covered(300_000, 20_000)).snow == 30_000 - 720
-  expect after_hours(1, snowing_at(1.000001), covered(300_000, 20_000)).snow == 20_000 - 720
+  expect after_hours(1, snowing_at(1.0), dry_column(300_000, snow: 20_000)).snow == 30_000 - 720
+  expect after_hours(1, snowing_at(1.000001), dry_column(300_000, snow: 20_000)).snow
+    == 20_000 - 720
 }
 
 // At -10 degrees the air takes 200 W/m2 from open water. The lake bed gives 2, and the pump the
@@ -146,12 +143,12 @@ test "the water stays open just when the pump makes up for the frost" {
 }
 
 test "the pump can thin ice until its snow floods it" {
-  expect after_hours(48, hour_at(-2.0), covered(300_000, 80_000), 30.0).slush() == 0
-  expect after_hours(48, pumping_at(-2.0), covered(300_000, 80_000), 30.0).slush() > 0
+  expect after_hours(48, hour_at(-2.0), dry_column(300_000, snow: 80_000), 30.0).slush() == 0
+  expect after_hours(48, pumping_at(-2.0), dry_column(300_000, snow: 80_000), 30.0).slush() > 0
 }
 
 test "no ice grows in a thaw, and none melts in a hard frost" (hours: List<AnyHour>) {
-  var column = covered(100_000, 0)
+  var column = dry_column(100_000)
   for any_hour in hours {
     before = column
     any_hour.hour().act_on(edit column, 0.0)
@@ -183,9 +180,9 @@ test "no dry frost lets chopped or pumped ice overtake the lake's" (
   pump_warmth: PumpWarmth,
 ) {
   hour = any_hour.dark_dry_frost(frost)
-  lake = after_hours(1, hour, covered(thinner + lead, 0))
+  lake = after_hours(1, hour, dry_column(thinner + lead))
   for warmth in [0, pump_warmth] {
-    expect after_hours(1, hour, covered(thinner, 0), F64(warmth)).ice() <= lake.ice()
+    expect after_hours(1, hour, dry_column(thinner), F64(warmth)).ice() <= lake.ice()
   }
 }
 
@@ -289,7 +286,7 @@ fn budget_after(hour: Hour, before: [Layer], pump_warmth: F64) -> F64 {
 // Has 100 micrometres of slush under a thick crust, and then 30 more under the snow. An hour's
 // frost can freeze through both.
 fn two_films_of_slush() -> Column {
-  var column = covered(300_000, 123_000)
+  var column = dry_column(300_000, snow: 123_000)
   column.flood()
   _ = column.freeze_top_slush(29_900 * 200)
   column.add_snow(40)
@@ -305,7 +302,7 @@ fn bare_crust(thickness: Micrometres) -> Column {
 
 // Has a micrometre of black ice under some slush, and then any crust and the snow.
 fn flooded_skin(snow: Micrometres, crust: Micrometres) -> Column {
-  var column = covered(1, snow)
+  var column = dry_column(1, snow: snow)
   column.flood()
   _ = column.freeze_top_slush(crust * 200)
   column
@@ -313,9 +310,14 @@ fn flooded_skin(snow: Micrometres, crust: Micrometres) -> Column {
 
 // Tries an hour on every kind of surface, and on ice that's thin enough to melt through.
 fn compare_with_budget(hour: Hour, pump_warmth: F64) {
-  dry = [Column.open_water(), covered(300_000, 0), covered(300_000, 900), bare_snow_ice()]
+  dry = [Column.open_water(), dry_column(300_000), dry_column(300_000, snow: 900), bare_snow_ice()]
   wet = [bare_slush(), bare_crust(1), bare_crust(29_900), two_films_of_slush()]
-  thin = [covered(10, 1000), covered(2000, 50_000), flooded_skin(9000, 0), flooded_skin(4000, 500)]
+  thin = [
+    dry_column(10, snow: 1000),
+    dry_column(2000, snow: 50_000),
+    flooded_skin(9000, 0),
+    flooded_skin(4000, 500),
+  ]
   for before in dry[..] + wet[..] + thin[..] {
     after = after_hours(1, hour, before, pump_warmth)
 
@@ -351,9 +353,9 @@ test "ordinary winter hours agree with a plain heat budget" {
 // The air takes 336 W/m2 from open water, and melting the snow takes 185. The water brings 452.
 test "a cover that melts away while open water would freeze leaves a micrometre of black ice" {
   hour = Hour { ..pumping_at(-8.0), wind_metres_per_second: 8.0, precipitation_millimetres: 2.0 }
-  cover = each(covered(500, 0), flooded_skin(400, 0))
+  cover = each(dry_column(500), flooded_skin(400, 0))
   expect after_hours(1, hour, Column.open_water(), 150.0).total() > 500
-  expect after_hours(1, hour, cover, 150.0) == covered(1, 0)
+  expect after_hours(1, hour, cover, 150.0) == dry_column(1)
 
   // With 542 W/m2, the water would stay open.
   expect after_hours(1, hour, cover, 180.0).is_open()
@@ -390,7 +392,7 @@ test "a trace of snow changes the sun's melting by only a trace" (
 ) {
   hour = Hour { ..any_hour.hour(), air_celsius: F64(max(any_hour.air, 0)) }
   sun_on_trace = F64(any_hour.sun * 3600 * trace) / 10_000.0
-  dry = [covered(10_000 + ice, 0), covered(10_000 + ice, snow), bare_snow_ice()]
+  dry = [dry_column(10_000 + ice), dry_column(10_000 + ice, snow: snow), bare_snow_ice()]
   for bare in dry[..] + [bare_slush(), bare_crust(ice), two_films_of_slush()] {
     var dusted = copy bare
     dusted.add_snow(trace)
@@ -429,7 +431,7 @@ test "any frost draws the heat that it would a micrometre at a time" (
   ice: BareIce,
 ) {
   hour = any_hour.dark_dry_frost(frost)
-  for before in [covered(ice, 0), Column.open_water(), bare_slush(), two_films_of_slush()] {
+  for before in [dry_column(ice), Column.open_water(), bare_slush(), two_films_of_slush()] {
     // A negative warmth cancels the lake bed's 2 W/m2.
     still = Hour { ..hour, bottom_water_celsius: 1.0, is_pump_on: true }
     after = after_hours(1, still, before, -2.0)

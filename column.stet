@@ -225,6 +225,9 @@ pub fn Column.grow_black_ice(edit self, cold: Joules) {
   @black_ice += cold / Material.black_ice.heat_to_melt
 }
 
+// Adds a micrometre of black ice, which is the least that keeps a square from being open water.
+pub fn Column.grow_film(edit self) { @black_ice += 1 }
+
 // Melts the layers from the top down. The meltwater drains into the lake, so it makes no slush.
 pub fn Column.melt_from_above(edit self, heat: Joules) {
   claim @exact_slush() <= old @exact_slush()

@@ -63,8 +63,8 @@ fn Side.turn_to(self, point: Point) -> Int {
 
   // Each of those four differences is off by at most two epsilons of the largest coordinate.
   largest = max(largest_coordinate(point), max(largest_coordinate(@from), largest_coordinate(@to)))
-  rounding = 4.0 * F64.epsilon() * largest * (run.abs() + rise.abs() + east.abs() + north.abs())
-  if area > rounding { 1 } else if area < -rounding { -1 } else { 0 }
+  area_error = 4.0 * F64.epsilon() * largest * (run.abs() + rise.abs() + east.abs() + north.abs())
+  if area > area_error { 1 } else if area < -area_error { -1 } else { 0 }
 }
 
 fn largest_coordinate(point: Point) -> F64 { max(point.east.abs(), point.north.abs()) }

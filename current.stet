@@ -154,20 +154,25 @@ fn route_to(square: Square, start: Square, aim: F64?, settled: Map<Square, Route
   east = square.x - start.x
   north = square.y - start.y
 
-  // The straight line back to the pump passes between these two squares, or through the first.
+  // These are the squares that are one step back toward the pump.
+  back_in_row = square.moved(-east.sign(), 0)
+  back_in_column = square.moved(0, -north.sign())
   slanting = square.moved(-east.sign(), -north.sign())
+
+  // The straight line back to the pump passes between this square and the slanting one, or through
+  // that if they're the same.
   straight = if east.abs() == north.abs() {
     slanting
   } else if east.abs() > north.abs() {
-    square.moved(-east.sign(), 0)
+    back_in_row
   } else {
-    square.moved(0, -north.sign())
+    back_in_column
   }
 
-  // A thin wall's squares may only touch at a corner, and the water can't slip between them.
-  beside = [square.moved(-east.sign(), 0), square.moved(0, -north.sign())]
+  // A thin wall's squares may only touch at a corner, and the water can't slip between them. So it
+  // also has to have reached one of the two that share a side with this square.
   is_direct = [slanting, straight].all(back => settled.get(back)?.is_direct == true)
-    and beside.any(back => settled.has(back))
+    and [back_in_row, back_in_column].any(back => settled.has(back))
   distance = if is_direct {
     F64(east * east + north * north).sqrt()
   } else {

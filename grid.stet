@@ -52,16 +52,22 @@ pub fn Square.surroundings(self) -> [Square; 8] {
   ]
 }
 
-// How far rounding may have moved a corner that a program has worked out, in metres.
-const rounding = 4.0 * F64.epsilon() * max_coordinate
+// How far rounding may have moved a corner that a program has worked out, in metres. A corner
+// that's this near to a point's row or column counts as on it. Otherwise a wall that's one square
+// wide could fall between two lines of centres.
+const snap_distance = 4.0 * F64.epsilon() * max_coordinate
 
 // Says whether a point is inside a polygon, by counting the edges that are due east of it.
 pub fn encloses(polygon: [Point], point: Point) -> Bool {
   last = polygon.last() else return false
-  level = point.north + rounding
-  var is_inside = false, is_north = last.north > level
+
+  // A corner above this is still north of the point once it's been lined up with it. So one
+  // comparison finds the edges that cross the point's row, and only those few have to be lined up.
+  // Lining up every corner would give the same answer, but slowly on a long shoreline.
+  top_of_row = point.north + snap_distance
+  var is_inside = false, is_north = last.north > top_of_row
   for at, to in polygon {
-    if (to.north > level) == is_north { continue }
+    if (to.north > top_of_row) == is_north { continue }
 
     is_north = not is_north
     from = if at == 0 { last } else { polygon[at - 1] }
@@ -79,13 +85,12 @@ fn passes_east_of(point: Point, start: Point, end: Point) -> Bool {
 }
 
 // Puts a corner due north, south, east or west of a point, if it only misses that by rounding.
-// Otherwise a wall that's one square wide could fall between two lines of centres.
 fn Point.lined_up_with(self, point: Point) -> Point {
   Point { east: snapped(@east, point.east), north: snapped(@north, point.north) }
 }
 
 fn snapped(metres: F64, line: F64) -> F64 {
-  if line - rounding <= metres <= line + rounding { line } else { metres }
+  if line - snap_distance <= metres <= line + snap_distance { line } else { metres }
 }
 
 // Returns the southwest and northeast corners of the box around a polygon that isn't empty.

@@ -91,10 +91,9 @@ pub inline fn Hour.act_on(self, edit column: Column, pump_warmth: F64) {
   @exchange_heat(edit column, pump_warmth)
 
   // Rule 14. Snow can shield a cover from the frost until the water has melted it all. If the bare
-  // water would freeze in this weather, the square ends the hour with a micrometre of new ice.
-  if column.is_open() and not was_open and @freezes_open_water(pump_warmth) {
-    column.grow_black_ice(Material.black_ice.heat_to_melt)
-  }
+  // water would freeze in this weather, the square ends the hour with a film of new ice. The claim
+  // for this is in proved.stet.
+  if column.is_open() and not was_open and @freezes_open_water(pump_warmth) { column.grow_film() }
 
   column.flood()
 }
@@ -124,17 +123,6 @@ inline fn Hour.exchange_heat(self, edit column: Column, pump_warmth: F64) {
   frost = if from_air < 0 { @freeze_slush(edit column, -from_air) } else { 0.0 }
   cold = @damping(column).net_cold(frost, F64(from_water))
   if cold < 0 { column.melt_from_below(-cold) } else { column.grow_black_ice(cold) }
-}
-
-// Rule 14. If an hour freezes a square's open water, no such hour opens it again, whatever has come
-// to cover it since.
-pub fn stays_frozen_over(hour: Hour, pump_warmth: F64, take cover: Column) -> Bool {
-  claim result
-
-  var water = Column.open_water()
-  hour.act_on(edit water, pump_warmth)
-  hour.act_on(edit cover, pump_warmth)
-  water.is_open() or not cover.is_open()
 }
 
 // Returns the depth of the new snow, once it has settled.

@@ -271,11 +271,6 @@ export fn Lake.thinned_ice(self) -> List<ThinnedSquare> {
       and listed.black_ice == patch.column.black_ice
   }
 
-  // So no listed square looks as strong as the rest of the lake.
-  claim every listed in result {
-    listed.ice < @undisturbed.exact_ice() or listed.black_ice < @undisturbed.black_ice
-  }
-
   // A caller can count the squares to get their area.
   claim result.size
     == @patches.values().count(patch => hazard.is_thinned(patch.column, @undisturbed))

@@ -23,7 +23,7 @@ const weight_per_kilogram = 16_000_000
 const squares_skimmed_per_minute = 16
 const kilograms_lifted_per_minute = 20
 
-// Says whether this is the work of clearing these columns, at the rates in NOTES.md.
+// Says whether this is the work of clearing these columns.
 pub spec fn Chopping.is_work_for(self, columns: [Column]) -> Bool {
   covered = columns.count(column => not column.is_open())
   weight = columns.sum(column => column.exact_weight())
@@ -31,9 +31,10 @@ pub spec fn Chopping.is_work_for(self, columns: [Column]) -> Bool {
     and (@thickest_ice == 0 or any column in columns { column.exact_ice() == @thickest_ice })
     and @square_metres == F64(covered) * 0.0625
     and (@kilograms - 1) * 16_000_000 < weight <= @kilograms * 16_000_000
-    and @minutes == covered.ceil_div(16) + @kilograms.ceil_div(20)
+    and @minutes == exact_minutes(columns)
 }
 
+// How long it takes to clear these columns, at the rates in NOTES.md.
 pub spec fn exact_minutes(columns: [Column]) -> Int {
   columns.count(column => not column.is_open()).ceil_div(16)
     + columns.sum(column => column.exact_weight()).ceil_div(16_000_000).ceil_div(20)

@@ -8,6 +8,13 @@ export const max_pump_watts = 100_000
 // The highest limit on a morning's chopping, in minutes.
 export const max_chopping_limit = 100_000
 
+const max_days = 14
+const max_hours_in_day = 48
+
+// In hundredths of a cent per kWh.
+const min_price = -5000
+const max_price = 50_000
+
 // The plan chooses whether the pump runs in an hour that's `free`.
 pub type PumpSetting = free | on | off
 
@@ -38,6 +45,9 @@ pub fn ForecastHour.with_pump(self, is_pump_on: Bool) -> Hour {
   }
 }
 
+// Returns the hour for a look at its readings, which don't depend on the pump.
+fn ForecastHour.weather(self) -> Hour { @with_pump(is_pump_on: false) }
+
 pub data BadDayLength { day: Int }
 pub data BadReading { day: Int, hour: Int, reading: Reading }
 pub data BadPrice { day: Int, hour: Int }
@@ -51,8 +61,9 @@ pub type PlanProblem =
   | bad_reading(BadReading)
   | bad_price(BadPrice)
 
+// The spec functions have numbers of their own, so that they don't share a slip with the code.
 spec fn ForecastHour.is_possible(self) -> Bool {
-  @with_pump(false).is_possible() and -5000 <= @price <= 50_000
+  @weather().is_possible() and -5000 <= @price <= 50_000
 }
 
 spec fn ForecastDay.is_possible(self) -> Bool {
@@ -77,9 +88,9 @@ pub spec fn PlanProblem.is_first_in(self, watts: Int, limit: Int, days: [Forecas
     :bad_day_length(bad) =>
       is_good_before_day(days, bad.day) and not 1 <= days[bad.day].hours.size <= 48
     :bad_reading(bad) => is_good_before_hour(days, bad.day, bad.hour)
-      and not days[bad.day].hours[bad.hour].with_pump(false).is_in_range(bad.reading)
+      and not days[bad.day].hours[bad.hour].weather().is_in_range(bad.reading)
     :bad_price(bad) => is_good_before_hour(days, bad.day, bad.hour)
-      and days[bad.day].hours[bad.hour].with_pump(false).is_possible()
+      and days[bad.day].hours[bad.hour].weather().is_possible()
       and not days[bad.day].hours[bad.hour].is_possible()
   }
 }
@@ -101,17 +112,19 @@ pub fn problem(watts: Int, limit: Int, days: [ForecastDay]) -> PlanProblem? {
 
   if not 1 <= watts <= max_pump_watts { return :bad_power }
   if not 0 <= limit <= max_chopping_limit { return :bad_limit }
-  if not 1 <= days.size <= 14 { return :bad_day_count }
+  if not 1 <= days.size <= max_days { return :bad_day_count }
 
   for day, forecast in days {
-    if not 1 <= forecast.hours.size <= 48 { return :bad_day_length(BadDayLength { day }) }
+    if not 1 <= forecast.hours.size <= max_hours_in_day {
+      return :bad_day_length(BadDayLength { day })
+    }
 
     for hour, entry in forecast.hours {
-      if entry.with_pump(false).bad_reading() is some(reading) {
+      if entry.weather().bad_reading() is some(reading) {
         return :bad_reading(BadReading { day, hour, reading })
       }
 
-      if not -5000 <= entry.price <= 50_000 { return :bad_price(BadPrice { day, hour }) }
+      if not min_price <= entry.price <= max_price { return :bad_price(BadPrice { day, hour }) }
     }
   }
 

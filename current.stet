@@ -161,7 +161,8 @@ fn route_to(square: Square, start: Square, aim: F64?, settled: Map<Square, Route
 
   // The straight line back to the pump passes between this square and the slanting one, or through
   // that if they're the same.
-  straight = if east.abs() == north.abs() {
+  is_diagonal = east.abs() == north.abs()
+  straight = if is_diagonal {
     slanting
   } else if east.abs() > north.abs() {
     back_in_row
@@ -169,10 +170,10 @@ fn route_to(square: Square, start: Square, aim: F64?, settled: Map<Square, Route
     back_in_column
   }
 
-  // A thin wall's squares may only touch at a corner, and the water can't slip between them. So it
-  // also has to have reached one of the two that share a side with this square.
+  // A thin wall's squares may only touch at a corner, and the water can't slip between them. So on
+  // a diagonal, it also has to have reached one of the two that share a side with this square.
   is_direct = [slanting, straight].all(back => settled.get(back)?.is_direct == true)
-    and [back_in_row, back_in_column].any(back => settled.has(back))
+    and (not is_diagonal or settled.has(back_in_row) or settled.has(back_in_column))
   distance = if is_direct {
     F64(east * east + north * north).sqrt()
   } else {

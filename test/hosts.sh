@@ -74,7 +74,7 @@ readonly three_priced_days="$weather 1000
 readonly not_six='expected six numbers' not_priced='expected six numbers, and then 1 or 24 prices'
 readonly bad_air='the air temperature is out of range' low_above_high='the low is above the high'
 
-# ---- The tests that are written in C ----
+# ---- The tests and the example that are written in C ----
 
 library_passes_its_c_tests() {
   compile "$hosts/tests.c" tests
@@ -84,6 +84,14 @@ library_passes_its_c_tests() {
 club_passes_its_c_tests() {
   compile "$hosts/club_tests.c" club_tests
   ./club_tests
+}
+
+readme_example_prints_what_it_shows() {
+  sed -n '/^```c$/,/^```$/p' "$project/README.md" | sed '1d;$d' > example.c
+  sed -n '/^```text$/,/^```$/p' "$project/README.md" | sed '1d;$d' > shown
+  compile example.c example
+  ./example > printed
+  diff shown printed
 }
 
 # ---- The club's program, on a timer ----
@@ -315,6 +323,7 @@ compile "$hosts/club.c" "$dist/club"
 
 run library_passes_its_c_tests
 run club_passes_its_c_tests
+run readme_example_prints_what_it_shows
 run january_gives_its_report
 run timer_need_not_span_midnight
 run timer_with_no_hours_never_pumps

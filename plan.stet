@@ -79,6 +79,7 @@ fn Lake.follow_best_hours(edit self, watts: Int, limit: Int, day: [ForecastHour]
 
   var price = 0
   for at, hour in hours {
+    // The sum is at the real prices, of the hours that have been pumped so far.
     invariant price == price_of_first(at, hours, day)
 
     if hour.is_pump_on { price += day[at].price }
